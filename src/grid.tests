@@ -1,0 +1,34 @@
+fn slots_of(text: Str) -> List<Text> {
+  parse(text).slots.map(slot => "{slot.name()} {slot.squares}")
+}
+
+test "slots are numbered as clues are, with across before down" {
+  expect slots_of("#..\n...\n..#\n") == [
+    "1-Across [1, 2]",
+    "1-Down [1, 4, 7]",
+    "2-Down [2, 5]",
+    "3-Across [3, 4, 5]",
+    "3-Down [3, 6]",
+    "4-Across [6, 7]",
+  ]
+}
+
+test "a single square isn't a slot, and a slot stops at the edge" {
+  expect slots_of("..\n#.") == ["1-Across [0, 1]", "2-Down [1, 3]"]
+  expect slots_of("..#..") == ["1-Across [0, 1]", "2-Across [3, 4]"]
+  expect slots_of(".\n.") == ["1-Down [0, 1]"]
+}
+
+test "case, empty lines and line endings don't matter" {
+  expect parse("\r\na. \r\n\r\n#2\r\n") == parse("A.\n#2")
+}
+
+test "a grid that can't be filled is refused, with the place" {
+  expect parse("") fails :no_slots
+  expect parse("#.\n.#") fails :no_slots
+  expect parse("..\n\n.?") fails :bad_square(3, 2)
+  expect parse("é.") fails :bad_square(1, 1)
+  expect parse("..\n...") fails :uneven_row(2)
+  expect parse("..#\n##.") fails :lone_square(2, 3)
+  expect parse("..#\n##A") succeeds
+}
