@@ -1,0 +1,33 @@
+// What's to be filled, and what counts as a fill. This knows nothing of how fills are found.
+import ./grid { Grid, Slot }
+import ./word_list { Rank }
+
+pub data Puzzle { grid: Grid, words: List<Text>, allows_repeats: Bool }
+
+// A word for each slot, in the slots' sequence. So `<` says which of two fills is earlier.
+pub type Fill = List<Rank>
+
+// Returns the grid's squares with the fill written in, or none if it isn't a fill of this puzzle.
+pub fn Puzzle.draw(self, fill: [Rank]) -> List<u8>? {
+  if fill.size != @grid.slots.size { return none }
+  if not @allows_repeats and Set.of(fill).size != fill.size { return none }
+
+  var squares = copy @grid.squares
+  for index, slot in @grid.slots {
+    word = try @words.get(fill[index])
+    if not write_word(edit squares, slot, word) { return none }
+  }
+
+  squares
+}
+
+// Returns false if the word is the wrong length, or disagrees with a letter that's there.
+fn write_word(edit squares: [u8], slot: Slot, word: [u8]) -> Bool {
+  if word.size != slot.squares.size { return false }
+  for position, at in slot.squares {
+    if squares[at] != grid.blank and squares[at] != word[position] { return false }
+    squares[at] = word[position]
+  }
+
+  true
+}
