@@ -13,7 +13,7 @@ pub type Budget = Int where it >= 1
 
 pub type Finding = filled(Fill) | no_fill | over_budget
 
-pub type Searcher { index: WordIndex, start: Candidates? }
+pub type Searcher { pub readonly index: WordIndex, start: Candidates? }
 
 pub fn Searcher.new(puzzle: Puzzle) -> Searcher {
   index = WordIndex.new(puzzle)
@@ -24,6 +24,20 @@ pub fn Searcher.new(puzzle: Puzzle) -> Searcher {
 pub fn Searcher.search(self, opening: Opening, budget: Budget) -> Finding {
   candidates = @candidates_after(opening) else return :no_fill
   complete(@index, candidates, opening, budget)
+}
+
+// Returns the openings that are one word longer, earliest first, apart from some that have no fill.
+pub fn Searcher.extensions(self, opening: Opening) -> List<Opening> {
+  require opening.size < @index.slots.size
+
+  candidates = @candidates_after(opening) else return []
+  var longer = List<Opening>(), last: Rank? = none
+  while candidates.next_word(@index, opening.size, last) is some(word) {
+    longer.push(opening + [word])
+    last = word
+  }
+
+  longer
 }
 
 // Returns none if the opening can be seen to have no fill.
