@@ -1,0 +1,54 @@
+import random
+
+// Returns a ledger in which every branch has been handed out.
+fn all_started(branch_count: Size) -> Ledger {
+  var ledger = Ledger.new(branch_count)
+  for branch in 0..branch_count { expect ledger.start_next() == branch }
+  ledger
+}
+
+test "a fill beats only later branches, and waits for the earlier ones" {
+  var ledger = all_started(3)
+  ledger.record(1, :filled([7]))
+  expect not ledger.is_beaten(0) and not ledger.is_beaten(1) and ledger.is_beaten(2)
+  expect ledger.answer() is none
+  ledger.record(0, :filled([3]))
+  expect ledger.answer() == Answer { fill: [3], over_budget: 0, out_of_retries: 0 }
+}
+
+test "no branch is started once it's beaten" {
+  var ledger = Ledger.new(3)
+  expect ledger.start_next() == 0
+  ledger.record(0, :filled([3]))
+  expect ledger.start_next() is none
+}
+
+test "only branches before the fill put it in doubt" {
+  var ledger = all_started(4)
+  ledger.record(3, :over_budget)
+  ledger.record(2, :out_of_retries)
+  ledger.record(1, :filled([7]))
+  ledger.record(0, :out_of_retries)
+  expect ledger.answer() == Answer { fill: [7], over_budget: 0, out_of_retries: 1 }
+}
+
+test "with no branches, there's certainly no fill" {
+  expect Ledger.new(0).answer() == Answer { fill: none, over_budget: 0, out_of_retries: 0 }
+}
+
+test "branches that end in any order give the answer of one worker" (
+  outcomes: List<Outcome>,
+  seed: u32,
+) {
+  var alone = Ledger.new(outcomes.size)
+  while alone.start_next() is some(branch) { alone.record(branch, outcomes[branch]) }
+
+  var together = all_started(outcomes.size), order = List.filled_by(outcomes.size, i => i)
+  var rng = random.new(seed)
+  rng.shuffle(edit order)
+  for branch in order {
+    if not together.is_beaten(branch) { together.record(branch, outcomes[branch]) }
+  }
+
+  expect alone.answer() is not none and together.answer() == alone.answer()
+}
