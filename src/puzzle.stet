@@ -15,19 +15,24 @@ pub fn Puzzle.draw(self, fill: [Rank]) -> List<u8>? {
   var squares = copy @grid.squares
   for index, slot in @grid.slots {
     word = try @words.get(fill[index])
-    if not write_word(edit squares, slot, word) { return none }
+    if not fits(squares, slot, word) { return none }
+    for position, at in slot.squares { squares[at] = word[position] }
   }
 
   squares
 }
 
-// Returns false if the word is the wrong length, or disagrees with a letter that's there.
-fn write_word(edit squares: [u8], slot: Slot, word: [u8]) -> Bool {
+// Says whether the word is the slot's length, and agrees with the letters that are there.
+fn fits(squares: [u8], slot: Slot, word: [u8]) -> Bool {
   if word.size != slot.squares.size { return false }
   for position, at in slot.squares {
     if squares[at] != grid.blank and squares[at] != word[position] { return false }
-    squares[at] = word[position]
   }
 
   true
+}
+
+// Finds a slot that no word fits even by itself, which is the usual reason for having no fill.
+pub fn Puzzle.hopeless_slot(self) -> read Slot? {
+  @grid.slots.first_where(slot => not @words.any(word => fits(@grid.squares, slot, word)))
 }

@@ -1,0 +1,54 @@
+// Words the answer. Nothing here may depend on timing, such as a count of cancelled branches.
+import ./ledger { Answer }
+import ./puzzle { Fill, Puzzle }
+
+pub table Verdict | exit_code: u8 | headline: Str {
+  earliest        | 0             | "This is the earliest fill"
+  impossible      | 1             | "There is no fill"
+  maybe_earliest  | 3             | "Possibly not the earliest fill"
+  maybe_possible  | 4             | "No fill was found, but there may be one"
+}
+
+pub fn verdict(answer: Answer) -> Verdict {
+  claim (result is :earliest | :maybe_earliest) == (answer.fill is not none)
+  claim (result is :maybe_earliest | :maybe_possible)
+    == (answer.over_budget + answer.out_of_retries > 0)
+
+  if answer.fill is none {
+    if answer.is_certain() { :impossible } else { :maybe_possible }
+  } else {
+    if answer.is_certain() { :earliest } else { :maybe_earliest }
+  }
+}
+
+pub fn text(puzzle: Puzzle, answer: Answer) -> Text {
+  shown = if answer.fill is some(fill) { show_fill(puzzle, fill) } else { "" }
+  reasons = reasons_for(puzzle, answer)
+  explanation = if reasons.is_empty() { "" } else { ": {reasons.join(", and ")}" }
+  "{shown}{verdict(answer).headline}{explanation}.\n"
+}
+
+fn show_fill(puzzle: Puzzle, fill: Fill) -> Text {
+  squares = puzzle.draw(fill) else panic("only a real fill is recorded")
+  var shown = ""
+  for row in squares.chunks(puzzle.grid.width) { shown.add("{row.utf8_lossy()}\n") }
+  shown.add("\n")
+  for index, slot in puzzle.grid.slots { shown.add("{slot.name()} {puzzle.words[fill[index]]}\n") }
+  shown + "\n"
+}
+
+fn reasons_for(puzzle: Puzzle, answer: Answer) -> List<Text> {
+  var reasons = List<Text>()
+  if verdict(answer) is :impossible and puzzle.hopeless_slot() is some(slot) {
+    reasons.push("no word in the list fits {slot.name()}")
+  }
+
+  which = if answer.fill is none { "" } else { "earlier " }
+  for (count, limit) in [(answer.over_budget, "budget"), (answer.out_of_retries, "retries")] {
+    if count > 0 {
+      reasons.push("{count.with_noun("{which}branch", "{which}branches")} ran out of {limit}")
+    }
+  }
+
+  reasons
+}
