@@ -11,6 +11,7 @@ import ./puzzle { Puzzle }
 import ./report
 import ./search { Budget, Searcher }
 import ./word_list
+import ./worker
 
 // Fills a crossword grid, and prints the earliest fill in word-list order.
 data Options {
@@ -76,7 +77,17 @@ fn run(options: Options) -> u8 {
   report.verdict(answer).exit_code
 }
 
+fn run_as_worker() -> u8 {
+  worker.serve() catch e {
+    return io.report(broke_down, "gridfill: a worker gave up: {e}")
+  }
+
+  0
+}
+
 fn main() -> u8 {
+  if Env.args() is ["--worker"] { return run_as_worker() }
+
   options = cli.read<Options>("gridfill") catch e { return cli.report(e) }
   run(options) catch failure {
     io.report(failure.exit_code, "gridfill: {system.unquoted_line(failure.message)}")
