@@ -2,29 +2,35 @@
 //
 // Prints the earliest fill of a crossword grid, in the order of a ranked word list.
 import cli
+import cores
 import io
 import system
 import ./branches
 import ./grid
-import ./ledger { Answer, Ledger }
+import ./pool
 import ./puzzle { Puzzle }
 import ./report
-import ./search { Budget, Searcher }
+import ./search { Budget }
 import ./word_list
 import ./worker
 
 // Fills a crossword grid, and prints the earliest fill in word-list order.
 data Options {
-  grid: cli.File,              // a row on each line, with # for a block and . for a blank
-  words: cli.File,             // a word on each line, best first
-  budget: Budget = 100_000,    // how many words each branch may place
-  branches: BranchCount = 64,  // split the search into at least this many branches, if it can be
-  allow_repeats: Bool,         // let one word fill several slots
+  grid: cli.File,            // a row on each line, with # for a block and . for a blank
+  words: cli.File,           // a word on each line, best first
+  workers: Count?,           // how many workers to run at once (default: one for each CPU)
+  budget: Budget = 100_000,  // how many words each branch may place
+  branches: Count = 64,      // split the search into at least this many branches, if it can be
+  timeout: Timeout = 10s,    // how long a worker may be silent
+  allow_repeats: Bool,       // let one word fill several slots
 }
 
-Options is cli.Cli { grid as "GRID", words as "WORDS" }
+Options is cli.Cli { grid as "GRID", words as "WORDS", workers as "-j --workers" }
 
-type BranchCount = Int where it >= 1
+type Count = Int where it >= 1
+
+// It has to leave room for a few heartbeats.
+type Timeout = Duration where it >= 1s, "has to be at least 1s"
 
 // The exit codes of answers are in report.Verdict.
 const bad_input: u8 = 2
@@ -52,24 +58,17 @@ fn read_puzzle(options: Options) -> Puzzle {
   }
 }
 
-fn find_answer(puzzle: Puzzle, options: Options) -> Answer {
-  openings = branches.split(puzzle, options.branches)
-  searcher = Searcher.new(puzzle)
-  var results = Ledger.new(openings.size)
-  while results.start_next() is some(branch) {
-    results.record(branch, match searcher.search(openings[branch], options.budget) {
-      :filled(fill) => :filled(fill)
-      :no_fill => :no_fill
-      :over_budget => :over_budget
-    })
-  }
-
-  results.answer() else panic("every branch has ended or is beaten")
-}
-
 fn run(options: Options) -> u8 {
   puzzle = read_puzzle(options)
-  answer = find_answer(puzzle, options)
+  openings = branches.split(puzzle, options.branches)
+  settings = pool.Settings {
+    workers: options.workers else cores.count(),
+    budget: options.budget,
+    timeout: options.timeout,
+  }
+
+  answer = pool.find_answer(puzzle, openings, settings)
+    else fail Failure { exit_code: broke_down, message: "there's no worker to search with" }
   io.write_stdout(report.text(puzzle, answer)) catch e {
     fail Failure { exit_code: broke_down, message: "the output is incomplete: {e}" }
   }
@@ -85,7 +84,7 @@ fn run_as_worker() -> u8 {
   0
 }
 
-fn main() -> u8 {
+pub fn main() -> u8 {
   if Env.args() is ["--worker"] { return run_as_worker() }
 
   options = cli.read<Options>("gridfill") catch e { return cli.report(e) }

@@ -1,10 +1,12 @@
 // These tests run the real main on a simulated machine.
 import server/scenarios { CommandResult, run_command, start_command, write_file }
+import ./model
+import ./samples { random_puzzle }
 
 // Runs a test's commands on a machine with the files `grid` and `words`, whose lines are given here
 // with spaces between them.
 fn with_files(rows: Str, words: Str, scene: fn()) {
-  scenarios.run(main, autostart: false, () => {
+  scenarios.run(main, autostart: false, other_programs: _ => main(), () => {
     write_file("grid", rows.replace(" ", "\n"))
     write_file("words", words.replace(" ", "\n"))
     scene()
@@ -70,7 +72,7 @@ test "bad input is refused, with its place" with scenarios {
 
 test "bad options are refused" with scenarios {
   with_files("..", "at", () => {
-    option = each("--budget 0", "--branches 0", "extra")
+    option = each("--budget 0", "--branches 0", "--workers 0", "--timeout 999ms", "extra")
     result = run_command("grid words {option}")
     expect result.exit_code == 2 and result.stdout == ""
   })
@@ -81,5 +83,26 @@ test "output that's lost is reported" with scenarios {
     process = start_command("grid words")
     process.close_output()
     expect process.wait_for_exit(1m) == 5
+  })
+}
+
+test "any number of workers print the same, and it's the model's earliest fill" (seed: u32)
+    with scenarios {
+  puzzle = random_puzzle(seed)
+  rows = puzzle.grid.squares.chunks(puzzle.grid.width).map(row => row.utf8_lossy())
+  command = "grid words --branches 4 {if puzzle.allows_repeats { "--allow-repeats" } else { "" }}"
+  with_files(rows.join(" "), puzzle.words.join(" "), () => {
+    result = run_command("{command} -j 3")
+    expect result == run_command("{command} -j 1")
+    if model.all_fills(puzzle).first() is some(fill) {
+      entries = result.stdout.lines().filter_map(line => line.cut(' ').1)
+      expect result.exit_code == 0
+      expect entries[..fill.size].join(" ") == fill.map(rank => puzzle.words[rank]).join(" ")
+    } else {
+      expect result.exit_code == 1
+    }
+
+    tight = "{command} --budget {1 + seed % 6}"
+    expect run_command("{tight} -j 4") == run_command("{tight} -j 1")
   })
 }

@@ -1,0 +1,91 @@
+// Workers that play a script, in place of real ones. The command itself is the real one.
+import io
+import json
+import tasks
+import server/scenarios { write_file }
+import ./main as command
+import ./protocol { Assignment }
+import ./search { Finding }
+import ./worker
+
+pub type Ending = filled | no_fill | over_budget
+pub type Mishap = crash | crash_mid_reply | freeze | garbage | unreal_fill | other_branchs_fill
+
+// What happens to a branch: a mishap at each of its first attempts, and then an ending. Each
+// attempt takes `time`.
+pub data Part { ending: Ending, time: Duration = 0s, mishaps: List<Mishap> = [] }
+
+pub data Attempt { branch: Size, began: MonotonicTime, has_replied: Bool = false }
+
+pub type AttemptLog { attempts: List<Attempt> = [] }
+
+pub shared port Stage = AttemptLog { begin, note_reply, attempts_at }
+
+pub fn AttemptLog.new() -> AttemptLog { AttemptLog {} }
+
+pub fn AttemptLog.begin(edit self, take attempt: Attempt) -> Size {
+  @attempts.push(attempt)
+  @attempts.size - 1
+}
+
+pub fn AttemptLog.note_reply(edit self, attempt: Size) { @attempts[attempt].has_replied = true }
+
+pub fn AttemptLog.attempts_at(self, branch: Size) -> List<Attempt> {
+  @attempts.filter(attempt => attempt.branch == branch)
+}
+
+// Runs a scene in which `grid words` has a branch for each part. Branch n's fill is the word "0n".
+pub fn with_parts(parts: [Part], scene: fn()) {
+  scenarios.run(command.main, autostart: false, other_programs: _ => act(parts), () => {
+    write_file("grid", "..")
+    write_file("words", List.filled_by(parts.size, branch => branch.zero_pad(2)).join("\n"))
+    scene()
+  })
+}
+
+fn act(parts: [Part]) -> u8 {
+  answer_assignments(parts) catch _ { return 1 }
+  0
+}
+
+type Crash {}
+
+fn answer_assignments(parts: [Part]) {
+  var input = io.stdin()
+  _job = input.read_line()
+  while input.read_line() is some(line) {
+    branch = json.decode<Assignment>(line).opening[0]
+    part = parts[branch]
+    mishap = part.mishaps.get(Stage.attempts_at(branch).size)
+    attempt = Stage.begin(Attempt { branch, began: Clock.monotonic() })
+    tasks.cancel_when(() => { _ = tasks.sleep(part.time) }, worker.send_heartbeats)
+    if mishap is some(kind) {
+      suffer(kind, branch)
+    } else {
+      Stage.note_reply(attempt)
+      worker.send(:done(finding_of(part.ending, branch)))
+    }
+  }
+}
+
+fn suffer(mishap: Mishap, branch: Size) {
+  match mishap {
+    :crash => fail Crash {}
+    :crash_mid_reply => {
+      io.write_stdout(protocol.line(protocol.Reply.done(:no_fill)).trim_end())
+      fail Crash {}
+    }
+    :freeze => _ = tasks.sleep(1000h)
+    :garbage => io.write_stdout("oops\n")
+    :unreal_fill => worker.send(:done(:filled([branch, branch])))
+    :other_branchs_fill => worker.send(:done(:filled([branch ^ 1])))
+  }
+}
+
+fn finding_of(ending: Ending, branch: Size) -> Finding {
+  match ending {
+    :filled => :filled([branch])
+    :no_fill => :no_fill
+    :over_budget => :over_budget
+  }
+}

@@ -1,0 +1,74 @@
+// Shares the branches among the workers. Each worker has a task that takes the next branch from the
+// ledger, sees it through and records how it ended.
+import tasks
+import ./ledger { Answer, Ledger, Outcome }
+import ./protocol { Job }
+import ./puzzle { Puzzle }
+import ./search { Budget, Finding, Opening }
+import ./worker_process { Fault, WorkerProcess }
+
+pub data Settings { workers: Int, budget: Budget, timeout: Duration }
+
+shared port Branches = Ledger { start_next, record, answer }
+
+// What all the tasks read.
+data Work { puzzle: read Puzzle, job_line: Text, openings: [Opening], settings: Settings }
+
+// Returns none if no worker could be started.
+pub fn find_answer(puzzle: Puzzle, openings: [Opening], settings: Settings) -> Answer? {
+  job_line = protocol.line(Job { puzzle, budget: settings.budget })
+  work = Work { puzzle, job_line, openings, settings }
+  with Branches = Ledger.new(openings.size) {
+    tasks.each_index(min(settings.workers, openings.size), _ => work.keep_a_worker_busy())
+    Branches.answer()
+  }
+}
+
+fn Work.keep_a_worker_busy(self) {
+  // This comes before taking a branch, so that asking for more workers than the machine allows
+  // costs no branch its chance.
+  var worker: WorkerProcess? = WorkerProcess.start(@settings.timeout) catch fault {
+    Log.line("gridfill: {fault}")
+    return
+  }
+
+  while Branches.start_next() is some(branch) {
+    Branches.record(branch, @see_through(edit worker, branch))
+  }
+
+  if worker.take() is some(process) { process.stop() }
+}
+
+fn Work.see_through(self, edit worker: WorkerProcess?, branch: Size) -> Outcome {
+  finding = @attempt(edit worker, @openings[branch]) catch fault {
+    Log.line("gridfill: branch {branch + 1}: {fault}")
+    return :out_of_retries
+  }
+
+  match finding {
+    :filled(fill) => :filled(fill)
+    :no_fill => :no_fill
+    :over_budget => :over_budget
+  }
+}
+
+// Starts a worker if there's none, and leaves none if it fails.
+fn Work.attempt(self, edit worker: WorkerProcess?, opening: Opening) -> Finding {
+  var process = worker.take() else WorkerProcess.start(@settings.timeout)
+  finding = @checked(opening, process.search(@job_line, opening)) catch fault {
+    process.stop()
+    fail fault
+  }
+
+  worker = process
+  finding
+}
+
+// A fill cancels other branches and may be printed, so it isn't taken on trust.
+fn Work.checked(self, opening: Opening, take finding: Finding) -> Finding {
+  if finding is :filled(fill) and (@puzzle.draw(fill) is none or fill[..opening.size] != opening) {
+    fail Fault.bad_reply
+  }
+
+  finding
+}

@@ -1,0 +1,88 @@
+// The real command, with workers that are slow or fail.
+import exec
+import server/scenarios { CommandResult, run_command }
+import ./actors { AttemptLog, Mishap, Part, Stage, with_parts }
+
+with Stage = AttemptLog.new()
+
+const earliest = "This is the earliest fill."
+
+// What the command prints if this branch's fill wins.
+fn printed(branch: Size, verdict: Str) -> Text {
+  "{branch.zero_pad(2)}\n\n1-Across {branch.zero_pad(2)}\n\n{verdict}\n"
+}
+
+fn timed_run(options: Str) -> (CommandResult, Duration) {
+  start = Clock.monotonic()
+  result = run_command("grid words {options}")
+  (result, Clock.monotonic() - start)
+}
+
+test "as many branches run at once as there are workers" with scenarios {
+  with_parts(List.filled(6, Part { ending: :no_fill, time: 5s }), () => {
+    (workers, rounds) = each((1, 6), (2, 3), (3, 2), (50, 1))
+    (result, time) = timed_run("-j {workers}")
+    expect result == CommandResult { exit_code: 1, stdout: "There is no fill.\n" }
+    expect 5s * rounds <= time < 5s * rounds + 1s
+    expect Exec.calls.size == min(workers, 6)
+  })
+}
+
+test "a slow worker's fill wins over a later one that was found first" with scenarios {
+  with_parts([Part { ending: :filled, time: 1m }, Part { ending: :filled }], () => {
+    expect run_command("grid words -j 2 --timeout 1s")
+      == CommandResult { stdout: printed(0, earliest) }
+  })
+}
+
+test "a fill is marked for an earlier branch that's over budget, and not for a later one"
+    with scenarios {
+  over_budget = Part { ending: :over_budget }
+  with_parts([over_budget, Part { ending: :filled, time: 2s }, over_budget], () => {
+    expect run_command("grid words -j {each(1, 3)}") == CommandResult {
+      exit_code: 3,
+      stdout: printed(1, "Possibly not the earliest fill: 1 earlier branch ran out of budget."),
+    }
+  })
+}
+
+table complaint(mishap: Mishap) -> Str {
+  :crash or :crash_mid_reply                      => "a worker crashed"
+  :freeze                                         => "a worker went silent"
+  :garbage or :unreal_fill or :other_branchs_fill => "a worker sent a bad reply"
+}
+
+test "a worker that fails is replaced, and the fill is marked" with scenarios {
+  mishap = each(Mishap.all)
+  with_parts([Part { ending: :filled, mishaps: [mishap] }, Part { ending: :filled }], () => {
+    expect run_command("grid words -j 1") == CommandResult {
+      exit_code: 3,
+      stdout: printed(1, "Possibly not the earliest fill: 1 earlier branch ran out of retries."),
+      stderr: "gridfill: branch 1: {complaint(mishap)}\n",
+    }
+  })
+}
+
+test "if some workers can't be started, the rest do the work" with scenarios {
+  with_parts([Part { ending: :no_fill }, Part { ending: :filled }], () => {
+    Exec.register_once("/proc/self/exe", exec.Script { runnable: false })
+    result = run_command("grid words -j 2")
+    expect result.stdout == printed(1, earliest) and result.stderr.contains("couldn't be started")
+  })
+}
+
+test "if none can be started, there's no answer" with scenarios {
+  with_parts([Part { ending: :filled }], () => {
+    Exec.only_scripts = true
+    result = run_command("grid words")
+    expect result.exit_code == 5 and result.stdout == ""
+  })
+}
+
+test "a worker that never reads its job is timed out" with scenarios {
+  with_parts([Part { ending: :filled }], () => {
+    Exec.register_once("/proc/self/exe", exec.Script { steps: [:sleep(1000h)] })
+    (result, time) = timed_run("--timeout 3s")
+    expect result.stderr == "gridfill: branch 1: a worker went silent\n" and 3s <= time < 4s
+  })
+}
