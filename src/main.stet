@@ -16,13 +16,14 @@ import ./worker
 
 // Fills a crossword grid, and prints the earliest fill in word-list order.
 data Options {
-  grid: cli.File,            // a row on each line, with # for a block and . for a blank
-  words: cli.File,           // a word on each line, best first
-  workers: Count?,           // how many workers to run at once (default: one for each CPU)
-  budget: Budget = 100_000,  // how many words each branch may place
-  branches: Count = 64,      // split the search into at least this many branches, if it can be
-  timeout: Timeout = 10s,    // how long a worker may be silent
-  allow_repeats: Bool,       // let one word fill several slots
+  grid: cli.File,             // a row on each line, with # for a block and . for a blank
+  words: cli.File,            // a word on each line, best first
+  workers: Count?,            // how many workers to run at once (default: one for each CPU)
+  budget: Budget = 100_000,   // how many words each branch may place
+  branches: Count = 64,       // split the search into at least this many branches, if it can be
+  timeout: Timeout = 10s,     // how long a worker may be silent
+  retries: pool.Retries = 3,  // how often to retry a branch whose worker fails
+  allow_repeats: Bool,        // let one word fill several slots
 }
 
 Options is cli.Cli { grid as "GRID", words as "WORDS", workers as "-j --workers" }
@@ -65,6 +66,7 @@ fn run(options: Options) -> u8 {
     workers: options.workers else cores.count(),
     budget: options.budget,
     timeout: options.timeout,
+    retries: options.retries,
   }
 
   answer = pool.find_answer(puzzle, openings, settings)

@@ -72,7 +72,8 @@ test "bad input is refused, with its place" with scenarios {
 
 test "bad options are refused" with scenarios {
   with_files("..", "at", () => {
-    option = each("--budget 0", "--branches 0", "--workers 0", "--timeout 999ms", "extra")
+    option =
+      each("--budget 0", "--branches 0", "--workers 0", "--retries=-1", "--timeout 999ms", "extra")
     result = run_command("grid words {option}")
     expect result.exit_code == 2 and result.stdout == ""
   })

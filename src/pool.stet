@@ -1,5 +1,6 @@
 // Shares the branches among the workers. Each worker has a task that takes the next branch from the
 // ledger, sees it through and records how it ended.
+import backoff
 import tasks
 import ./ledger { Answer, Ledger, Outcome }
 import ./protocol { Job }
@@ -7,7 +8,12 @@ import ./puzzle { Puzzle }
 import ./search { Budget, Finding, Opening }
 import ./worker_process { Fault, WorkerProcess }
 
-pub data Settings { workers: Int, budget: Budget, timeout: Duration }
+pub data Settings { workers: Int, budget: Budget, timeout: Duration, retries: Retries }
+pub type Retries = Int where it >= 0
+
+// The pause before a branch's first retry, which doubles for each one after it.
+const first_pause = 100ms
+const longest_pause = 5s
 
 shared port Branches = Ledger { start_next, record, answer }
 
@@ -40,11 +46,29 @@ fn Work.keep_a_worker_busy(self) {
 }
 
 fn Work.see_through(self, edit worker: WorkerProcess?, branch: Size) -> Outcome {
-  finding = @attempt(edit worker, @openings[branch]) catch fault {
-    Log.line("gridfill: branch {branch + 1}: {fault}")
-    return :out_of_retries
-  }
+  claim Work.attempt.calls.size <= @settings.retries + 1
+  claim if result is :out_of_retries { Work.attempt.calls.size == @settings.retries + 1 }
 
+  var retried = 0
+  loop {
+    return outcome_of(@attempt(edit worker, @openings[branch])) catch fault {
+      if retried == @settings.retries {
+        Log.line("gridfill: branch {branch + 1}: {fault}, and there are no retries left")
+        return :out_of_retries
+      }
+
+      // The cause may be a shortage that takes a while to pass. No other branch is taken meanwhile,
+      // since it would only use up its own retries.
+      retried += 1
+      pause = backoff.delay_after(retried, first_pause, longest_pause)
+      Log.line("gridfill: branch {branch + 1}: {fault}, retrying in {pause}")
+      _ = tasks.sleep(pause)
+      continue
+    }
+  }
+}
+
+fn outcome_of(take finding: Finding) -> Outcome {
   match finding {
     :filled(fill) => :filled(fill)
     :no_fill => :no_fill

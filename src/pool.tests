@@ -52,13 +52,13 @@ table complaint(mishap: Mishap) -> Str {
   :garbage or :unreal_fill or :other_branchs_fill => "a worker sent a bad reply"
 }
 
-test "a worker that fails is replaced, and the fill is marked" with scenarios {
+test "with no retries, a worker that fails is replaced and the fill is marked" with scenarios {
   mishap = each(Mishap.all)
   with_parts([Part { ending: :filled, mishaps: [mishap] }, Part { ending: :filled }], () => {
-    expect run_command("grid words -j 1") == CommandResult {
+    expect run_command("grid words -j 1 --retries 0") == CommandResult {
       exit_code: 3,
       stdout: printed(1, "Possibly not the earliest fill: 1 earlier branch ran out of retries."),
-      stderr: "gridfill: branch 1: {complaint(mishap)}\n",
+      stderr: "gridfill: branch 1: {complaint(mishap)}, and there are no retries left\n",
     }
   })
 }
@@ -83,6 +83,40 @@ test "a worker that never reads its job is timed out" with scenarios {
   with_parts([Part { ending: :filled }], () => {
     Exec.register_once("/proc/self/exe", exec.Script { steps: [:sleep(1000h)] })
     (result, time) = timed_run("--timeout 3s")
-    expect result.stderr == "gridfill: branch 1: a worker went silent\n" and 3s <= time < 4s
+    expect result.stderr == "gridfill: branch 1: a worker went silent, retrying in 100ms\n"
+    expect result.stdout == printed(0, earliest) and 3s <= time < 4s
+  })
+}
+
+test "a branch whose worker fails is retried, and the answer shows no sign of it" with scenarios {
+  mishap = each(Mishap.all)
+  with_parts([Part { ending: :filled, mishaps: [mishap] }, Part { ending: :filled }], () => {
+    expect run_command("grid words -j {each(1, 2)}") == CommandResult {
+      stdout: printed(0, earliest),
+      stderr: "gridfill: branch 1: {complaint(mishap)}, retrying in 100ms\n",
+    }
+  })
+}
+
+test "each branch has its own retries, and the last of them counts" with scenarios {
+  parts = [
+    Part { ending: :filled, mishaps: [:crash, :freeze, :crash] },
+    Part { ending: :filled, mishaps: [:freeze, :crash] },
+  ]
+
+  with_parts(parts, () => {
+    expect run_command("grid words -j 1 --retries 2").stdout
+      == printed(1, "Possibly not the earliest fill: 1 earlier branch ran out of retries.")
+    expect Stage.attempts_at(0).size == 3 and Stage.attempts_at(1).size == 3
+  })
+}
+
+test "the pause between retries doubles, up to five seconds" with scenarios {
+  with_parts([Part { ending: :filled, mishaps: List.filled(8, :crash) }], () => {
+    expect run_command("grid words --retries 8").exit_code == 0
+    attempts = Stage.attempts_at(0)
+    for retry, pause in [100ms, 200ms, 400ms, 800ms, 1600ms, 3200ms, 5s, 5s] {
+      expect pause <= attempts[retry + 1].began - attempts[retry].began < pause + 100ms
+    }
   })
 }
