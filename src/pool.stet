@@ -15,7 +15,8 @@ pub type Retries = Int where it >= 0
 const first_pause = 100ms
 const longest_pause = 5s
 
-shared port Branches = Ledger { start_next, record, answer }
+shared port Branches = Ledger { start_next, is_beaten, record, answer }
+const fill_found = tasks.Notify.new()
 
 // What all the tasks read.
 data Work { puzzle: read Puzzle, job_line: Text, openings: [Opening], settings: Settings }
@@ -39,19 +40,29 @@ fn Work.keep_a_worker_busy(self) {
   }
 
   while Branches.start_next() is some(branch) {
-    Branches.record(branch, @see_through(edit worker, branch))
+    outcome = tasks.cancel_when(
+      () => @see_through(edit worker, branch),
+      () => {
+        _ = fill_found.wait_until(forever, () => Branches.is_beaten(branch))
+      },
+    ) else break
+
+    Branches.record(branch, outcome)
+    if outcome is :filled(_) { fill_found.wake_all() }
   }
 
   if worker.take() is some(process) { process.stop() }
 }
 
-fn Work.see_through(self, edit worker: WorkerProcess?, branch: Size) -> Outcome {
+// Returns none if the task is canceled, so that a stopped worker is never counted as a failed one.
+fn Work.see_through(self, edit worker: WorkerProcess?, branch: Size) -> Outcome? {
   claim Work.attempt.calls.size <= @settings.retries + 1
-  claim if result is :out_of_retries { Work.attempt.calls.size == @settings.retries + 1 }
+  claim if result is some(:out_of_retries) { Work.attempt.calls.size == @settings.retries + 1 }
 
   var retried = 0
   loop {
     return outcome_of(@attempt(edit worker, @openings[branch])) catch fault {
+      if tasks.is_canceled() { return none }
       if retried == @settings.retries {
         Log.line("gridfill: branch {branch + 1}: {fault}, and there are no retries left")
         return :out_of_retries
@@ -62,7 +73,7 @@ fn Work.see_through(self, edit worker: WorkerProcess?, branch: Size) -> Outcome 
       retried += 1
       pause = backoff.delay_after(retried, first_pause, longest_pause)
       Log.line("gridfill: branch {branch + 1}: {fault}, retrying in {pause}")
-      _ = tasks.sleep(pause)
+      if tasks.sleep(pause) is not :woke { return none }
       continue
     }
   }

@@ -1,7 +1,7 @@
 // The real command, with workers that are slow or fail.
 import exec
 import server/scenarios { CommandResult, run_command }
-import ./actors { AttemptLog, Mishap, Part, Stage, with_parts }
+import ./actors { AttemptLog, Ending, Mishap, Part, Stage, with_parts }
 
 with Stage = AttemptLog.new()
 
@@ -117,6 +117,74 @@ test "the pause between retries doubles, up to five seconds" with scenarios {
     attempts = Stage.attempts_at(0)
     for retry, pause in [100ms, 200ms, 400ms, 800ms, 1600ms, 3200ms, 5s, 5s] {
       expect pause <= attempts[retry + 1].began - attempts[retry].began < pause + 100ms
+    }
+  })
+}
+
+test "a fill cancels the branches after it, and none before it" with scenarios {
+  parts = [
+    Part { ending: :no_fill, time: 9s },
+    Part { ending: :filled, time: 2s },
+    Part { ending: :filled, time: 5s },
+    Part { ending: :filled, mishaps: [:freeze] },
+    Part { ending: :filled },
+  ]
+
+  with_parts(parts, () => {
+    (result, time) = timed_run("-j 4")
+    expect result == CommandResult { stdout: printed(1, earliest) } and time < 10s
+    expect List.filled_by(
+      5,
+      branch => Stage.attempts_at(branch).map(attempt => attempt.has_replied),
+    ) == [[true], [true], [false], [false], []]
+  })
+}
+
+test "a branch that's waiting for a retry is cancelled if it's beaten, and only then"
+    with scenarios {
+  unlucky = Part { ending: :no_fill, mishaps: List.filled(4, :crash) }
+  with_parts([unlucky, Part { ending: :filled, time: 500ms }, unlucky], () => {
+    expect run_command("grid words -j 3 --retries 4").stdout == printed(1, earliest)
+    expect Stage.attempts_at(0).size == 5 and Stage.attempts_at(2).size == 3
+  })
+}
+
+// The times are few, so that branches often end together, and one is longer than the timeout.
+table Pace | time: Duration {
+  instant  | 0s
+  quick    | 100ms
+  slow     | 1500ms
+}
+
+type Mishaps = List<Mishap> where it.size <= 3
+type Script = List<(Ending, Pace, Mishaps)> where 2 <= it.size <= 7
+type Workers = Int where 1 <= it <= 5
+
+// Works out from SPEC.md which branch wins, and the exit code, if each branch gets one retry.
+fn expected_answer(parts: [Part]) -> (Size?, Int) {
+  var is_in_doubt = false
+  for branch, part in parts {
+    if part.mishaps.size > 1 or part.ending is :over_budget {
+      is_in_doubt = true
+    } else if part.ending is :filled {
+      return (branch, if is_in_doubt { 3 } else { 0 })
+    }
+  }
+
+  (none, if is_in_doubt { 4 } else { 1 })
+}
+
+test "whatever the workers do, the answer is the model's" (script: Script, workers: Workers)
+    with scenarios {
+  parts = script.map(((ending, pace, mishaps)) => Part { ending, time: pace.time, mishaps })
+  with_parts(parts, () => {
+    result = run_command("grid words -j {workers} --retries 1 --timeout 1s")
+    (winner, exit_code) = expected_answer(parts)
+    expect result.exit_code == exit_code and result.stdout.lines()[0].to_int() == winner
+
+    // Every branch that could matter ran to its end, and no more often than it had to.
+    for branch in 0..=(winner else parts.size - 1) {
+      expect Stage.attempts_at(branch).size == min(parts[branch].mishaps.size + 1, 2)
     }
   })
 }
