@@ -2,6 +2,7 @@
 import io
 import json
 import tasks
+import unix
 import server/scenarios { write_file }
 import ./main as command
 import ./protocol { Assignment }
@@ -15,7 +16,7 @@ pub type Mishap = crash | crash_mid_reply | freeze | garbage | unreal_fill | oth
 // attempt takes `time`.
 pub data Part { ending: Ending, time: Duration = 0s, mishaps: List<Mishap> = [] }
 
-pub data Attempt { branch: Size, began: MonotonicTime, has_replied: Bool = false }
+pub data Attempt { branch: Size, pid: Int, began: MonotonicTime, has_replied: Bool = false }
 
 pub type AttemptLog { attempts: List<Attempt> = [] }
 
@@ -57,7 +58,7 @@ fn answer_assignments(parts: [Part]) {
     branch = json.decode<Assignment>(line).opening[0]
     part = parts[branch]
     mishap = part.mishaps.get(Stage.attempts_at(branch).size)
-    attempt = Stage.begin(Attempt { branch, began: Clock.monotonic() })
+    attempt = Stage.begin(Attempt { branch, pid: Process.pid(), began: Clock.monotonic() })
     tasks.cancel_when(() => { _ = tasks.sleep(part.time) }, worker.send_heartbeats)
     if mishap is some(kind) {
       suffer(kind, branch)

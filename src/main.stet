@@ -4,6 +4,7 @@
 import cli
 import cores
 import io
+import sockets
 import system
 import ./branches
 import ./grid
@@ -69,7 +70,17 @@ fn run(options: Options) -> u8 {
     retries: options.retries,
   }
 
-  answer = pool.find_answer(puzzle, openings, settings)
+  // Before this there are no workers, so a signal can simply end the program.
+  (found, received) = sockets.until_signal([:int, :term, :hup], 5s, () => {
+    pool.find_answer(puzzle, openings, settings)
+  })
+
+  if received is some(signal) {
+    Signals.exit_with_signal(signal)
+    fail Failure { exit_code: signal.exit_code(), message: "interrupted" }
+  }
+
+  answer = found
     else fail Failure { exit_code: broke_down, message: "there's no worker to search with" }
   io.write_stdout(report.text(puzzle, answer)) catch e {
     fail Failure { exit_code: broke_down, message: "the output is incomplete: {e}" }

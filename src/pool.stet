@@ -21,7 +21,8 @@ const fill_found = tasks.Notify.new()
 // What all the tasks read.
 data Work { puzzle: read Puzzle, job_line: Text, openings: [Opening], settings: Settings }
 
-// Returns none if no worker could be started.
+// Returns none if it was canceled first, or no worker could be started. Either way, all the workers
+// are gone when it returns.
 pub fn find_answer(puzzle: Puzzle, openings: [Opening], settings: Settings) -> Answer? {
   job_line = protocol.line(Job { puzzle, budget: settings.budget })
   work = Work { puzzle, job_line, openings, settings }
@@ -35,11 +36,11 @@ fn Work.keep_a_worker_busy(self) {
   // This comes before taking a branch, so that asking for more workers than the machine allows
   // costs no branch its chance.
   var worker: WorkerProcess? = WorkerProcess.start(@settings.timeout) catch fault {
-    Log.line("gridfill: {fault}")
+    if not tasks.is_canceled() { Log.line("gridfill: {fault}") }
     return
   }
 
-  while Branches.start_next() is some(branch) {
+  while not tasks.is_canceled() and Branches.start_next() is some(branch) {
     outcome = tasks.cancel_when(
       () => @see_through(edit worker, branch),
       () => {

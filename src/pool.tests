@@ -1,6 +1,7 @@
 // The real command, with workers that are slow or fail.
 import exec
-import server/scenarios { CommandResult, run_command }
+import unix
+import server/scenarios { CommandResult, process_with_pid, run_command, start_command, wait }
 import ./actors { AttemptLog, Ending, Mishap, Part, Stage, with_parts }
 
 with Stage = AttemptLog.new()
@@ -186,5 +187,40 @@ test "whatever the workers do, the answer is the model's" (script: Script, worke
     for branch in 0..=(winner else parts.size - 1) {
       expect Stage.attempts_at(branch).size == min(parts[branch].mishaps.size + 1, 2)
     }
+  })
+}
+
+fn is_being_searched(branch: Size) -> Bool {
+  Stage.attempts_at(branch).any(attempt => process_with_pid(attempt.pid).exit_code() is none)
+}
+
+test "an interrupt stops workers that are busy, frozen or waiting to retry" with scenarios {
+  parts = [
+    Part { ending: :filled, time: 1h },
+    Part { ending: :filled, mishaps: [:freeze] },
+    Part { ending: :filled, mishaps: List.filled(9, :crash) },
+    Part { ending: :filled, time: 1s },
+  ]
+
+  with_parts(parts, () => {
+    signal = each(unix.SignalKind.int, :term, :hup)
+    process = start_command("grid words -j 4 --retries 9")
+    wait(2s)
+    expect is_being_searched(0) and is_being_searched(1)
+    logged = process.stderr()
+    process.signal(signal)
+    expect process.wait_for_exit(500ms) == Int(signal.exit_code())
+    expect process.stdout() == "" and process.stderr() == logged + "gridfill: interrupted\n"
+    expect [0, 1, 2, 3].all(branch => not is_being_searched(branch))
+  })
+}
+
+test "an interrupt at any moment never turns into a wrong answer" with scenarios {
+  with_parts([Part { ending: :filled, time: 1s }, Part { ending: :filled }], () => {
+    process = start_command("grid words -j 2 --retries 0")
+    wait(1ms * each(0..60))
+    process.signal(:int)
+    expect process.wait_for_exit(500ms) == 130 and process.stdout() == ""
+    expect not process.stderr().contains("worker")
   })
 }
