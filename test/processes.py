@@ -1,0 +1,152 @@
+#!/usr/bin/env python3
+"""Runs the built program, $PROGRAM, with real workers that are killed, frozen and interrupted."""
+import os
+import random
+import signal
+import string
+import subprocess
+import time
+
+rng = random.Random(1)
+
+
+def random_words(count, shortest, longest):
+    lengths = (rng.randint(shortest, longest) for _ in range(count))
+    return ["".join(rng.choices(string.ascii_uppercase, k=length)) for length in lengths]
+
+
+def save(name, lines):
+    with open(name, "w") as file:
+        file.write("\n".join(lines) + "\n")
+
+
+def start(*arguments):
+    return subprocess.Popen(
+        [os.environ["PROGRAM"], *arguments],
+        stdout=subprocess.PIPE,
+        stderr=subprocess.PIPE,
+        text=True,
+        start_new_session=True,
+        # A shell starts background jobs with Ctrl-C ignored, and they'd pass that on.
+        preexec_fn=lambda: signal.signal(signal.SIGINT, signal.SIG_DFL),
+    )
+
+
+def finish(command):
+    try:
+        out, err = command.communicate(timeout=50)
+    finally:
+        command.kill()
+    return command.returncode, out, err
+
+
+def wait_until(condition):
+    deadline = time.monotonic() + 20
+    while not condition():
+        assert time.monotonic() < deadline, "it didn't happen in time"
+        time.sleep(0.005)
+
+
+def read_proc(pid, name):
+    try:
+        with open(f"/proc/{pid}/{name}") as file:
+            return file.read()
+    except (FileNotFoundError, ProcessLookupError):
+        return ""
+
+
+def is_worker(pid):
+    return "--worker\0" in read_proc(pid, "cmdline")
+
+
+def workers_of(command, count):
+    def find():
+        pids = [int(name) for name in os.listdir("/proc") if name.isdigit()]
+        parent = f"PPid:\t{command.pid}\n"
+        return [pid for pid in pids if parent in read_proc(pid, "status") and is_worker(pid)]
+
+    wait_until(lambda: len(find()) == count)
+    return find()
+
+
+# A fill is planted behind 60 branches that each use up their budget.
+rows = random_words(7, 8, 8)
+columns = ["".join(column) for column in zip(*rows)]
+save("grid", ["." * 8] * 7)
+noise = random_words(150_000, 7, 8)
+save("noise", noise)
+save("words", columns + random_words(60, 8, 8) + rows + noise)
+PLANTED = ["grid", "words", "--budget", "200"]
+ENDLESS = ["grid", "noise", "--budget", "1000000000000"]
+code, answer, err = finish(start(*PLANTED, "-j", "1"))
+assert (code, answer.split()[:7], err) == (3, rows, ""), (code, answer, err)
+
+
+def test_any_number_of_workers_agree():
+    for workers in ["2", "7"]:
+        assert finish(start(*PLANTED, "-j", workers)) == (3, answer, "")
+
+
+def test_killed_and_frozen_workers_are_replaced():
+    command = start(*PLANTED, "-j", "2", "--timeout", "2s")
+    killed, frozen = workers_of(command, 2)
+    os.kill(frozen, signal.SIGSTOP)
+    os.kill(killed, signal.SIGKILL)
+    code, out, err = finish(command)
+    assert (code, out) == (3, answer), (code, out, err)
+    assert "crashed, retrying" in err and "went silent, retrying" in err, err
+    assert not is_worker(frozen)
+
+
+def test_a_long_search_or_a_suspended_command_is_not_silence():
+    command = start(*ENDLESS, "--branches", "1", "--timeout", "2s")
+    workers_of(command, 1)
+    time.sleep(2.5)
+    command.send_signal(signal.SIGSTOP)
+    time.sleep(2.5)
+    command.send_signal(signal.SIGCONT)
+    time.sleep(0.5)
+    command.terminate()
+    assert finish(command) == (-signal.SIGTERM, "", "gridfill: interrupted\n")
+
+
+def test_ctrl_c_stops_every_worker():
+    command = start(*ENDLESS, "-j", "3")
+    workers = workers_of(command, 3)
+    os.kill(workers[0], signal.SIGSTOP)
+    os.killpg(command.pid, signal.SIGINT)
+    assert finish(command) == (-signal.SIGINT, "", "gridfill: interrupted\n")
+    assert not any(os.path.exists(f"/proc/{pid}") for pid in workers)
+
+
+def test_workers_end_if_the_command_is_killed():
+    command = start(*ENDLESS, "-j", "2")
+    workers = workers_of(command, 2)
+    os.kill(workers[0], signal.SIGSTOP)
+    command.kill()
+    finish(command)
+    wait_until(lambda: not any(is_worker(pid) for pid in workers))
+
+
+def test_a_sunday_grid_with_a_million_words():
+    size = 21
+    grid = [
+        "".join("#" if (x + 2 * y) % 7 == 3 else "." for x in range(size)) for y in range(size)
+    ]
+    words = random_words(1_000_000, 2, size)
+    save("sunday", grid)
+    save("million", words)
+    code, out, err = finish(start("sunday", "million", "-j", "2"))
+    assert code == 0, (code, out, err)
+
+    filled = out.split()[:size]
+    lines = filled + ["".join(column) for column in zip(*filled)]
+    entries = [entry for line in lines for entry in line.split("#") if len(entry) > 1]
+    assert [[c == "#" for c in row] for row in filled] == [[c == "#" for c in row] for row in grid]
+    assert set(entries) <= set(words) and len(set(entries)) == len(entries)
+
+
+for name, test in list(globals().items()):
+    if name.startswith("test_"):
+        print(name, flush=True)
+        test()
