@@ -18,3 +18,24 @@
 6. A worker that crashes or goes silent can't hang the search, and its branch is tried again until
    its retries run out. A worker that's only slow is left to finish.
 7. When the command ends, even by an interrupt, none of its workers is left running.
+
+## Other rules
+- A slot is a run of two or more squares. A blank that's in no slot is refused, as is a grid with no
+  slots.
+- Words and grids use A-Z and 0-9, in either case. Any other character is refused with its line, and
+  empty lines are skipped.
+- A score after a word, as in `OREO;50`, is ignored, so sort the list first. A word that's listed
+  twice keeps its first place.
+- If there's no fill because no word fits some slot, the last line names the first such slot.
+- Every word that's put in a slot after the branch's opening counts toward the budget, even if it
+  was the only choice or is taken back. A retry starts the branch again, with its whole budget.
+- `--budget` and `--branches` can change a marked answer. `--workers` can't, but a branch that runs
+  out of retries can.
+- The pause before a retry is 100 ms, and doubles each time up to 5 s. Each failure is logged on
+  standard error, and nothing on standard output depends on timing.
+- If the machine won't start as many workers as were asked for, that's logged and the rest do the
+  work. Failing to start a replacement counts as a failed attempt at its branch.
+- SIGINT, SIGTERM and SIGHUP all count as an interrupt. No answer is printed, and the command ends
+  by that signal.
+- `gridfill --worker` is how the command starts its workers, and isn't meant for people. It trusts
+  the job that it's sent.
