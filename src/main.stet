@@ -61,6 +61,15 @@ fn read_puzzle(options: Options) -> Puzzle {
 }
 
 fn run(options: Options) -> u8 {
+  // The number of workers has no say in the branches or their limits, which decide the answer.
+  claim before pool.find_answer(searched, openings, settings) {
+    (last read_puzzle returned given and identical(given, searched))
+      and openings == branches.split(searched, options.branches)
+      and settings.budget == options.budget
+      and settings.retries == options.retries
+      and settings.timeout == options.timeout
+  }
+
   puzzle = read_puzzle(options)
   openings = branches.split(puzzle, options.branches)
   settings = pool.Settings {

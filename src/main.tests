@@ -53,6 +53,16 @@ test "running out of budget isn't mistaken for having no fill" with scenarios {
   })
 }
 
+test "having more workers than branches doesn't split the search further" with scenarios {
+  with_files(".. ..", "at an to no", () => {
+    expect run_command("grid words --branches 1 --budget 3 {each("-j 1", "-j 2", "-j 100", "")}")
+      == CommandResult {
+        exit_code: 4,
+        stdout: "No fill was found, but there may be one: 1 branch ran out of budget.\n",
+      }
+  })
+}
+
 test "a byte-order mark is skipped" with scenarios {
   with_files("\u{feff}..", "\u{feff}at", () => { expect run_command("grid words").exit_code == 0 })
 }
@@ -87,14 +97,19 @@ test "output that's lost is reported" with scenarios {
   })
 }
 
+// Runs a test's commands on a machine that has the puzzle's files. `scene` gets the command line.
+fn with_puzzle(puzzle: Puzzle, scene: fn(Str)) {
+  rows = puzzle.grid.squares.chunks(puzzle.grid.width).map(row => row.utf8_lossy())
+  command = "grid words {if puzzle.allows_repeats { "--allow-repeats" } else { "" }}"
+  with_files(rows.join(" "), puzzle.words.join(" "), () => scene(command))
+}
+
 test "any number of workers print the same, and it's the model's earliest fill" (seed: u32)
     with scenarios {
   puzzle = random_puzzle(seed)
-  rows = puzzle.grid.squares.chunks(puzzle.grid.width).map(row => row.utf8_lossy())
-  command = "grid words --branches 4 {if puzzle.allows_repeats { "--allow-repeats" } else { "" }}"
-  with_files(rows.join(" "), puzzle.words.join(" "), () => {
-    result = run_command("{command} -j 3")
-    expect result == run_command("{command} -j 1")
+  with_puzzle(puzzle, command => {
+    result = run_command("{command} --branches 4 -j 3")
+    expect result == run_command("{command} --branches 4 -j 1")
     if model.all_fills(puzzle).first() is some(fill) {
       entries = result.stdout.lines().filter_map(line => line.cut(' ').1)
       expect result.exit_code == 0
@@ -102,9 +117,18 @@ test "any number of workers print the same, and it's the model's earliest fill" 
     } else {
       expect result.exit_code == 1
     }
+  })
+}
 
-    tight = "{command} --budget {1 + seed % 6}"
-    expect run_command("{tight} -j 4") == run_command("{tight} -j 1")
+type Few = Int where 1 <= it <= 6
+
+// With a budget this tight, a change in the branches or in their budget shows in the answer.
+test "any number of workers print the same on a tight budget" (seed: u32, wanted: Few, budget: Few)
+    with scenarios {
+  with_puzzle(random_puzzle(seed), command => {
+    tight = "{command} --branches {wanted} --budget {budget}"
+    alone = run_command("{tight} -j 1")
+    for workers in [2, 4, 9] { expect run_command("{tight} -j {workers}") == alone }
   })
 }
 

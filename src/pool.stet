@@ -24,6 +24,11 @@ data Work { puzzle: read Puzzle, job_line: Text, openings: [Opening], settings: 
 // Returns none if it was canceled first, or no worker could be started. Either way, all the workers
 // are gone when it returns.
 pub fn find_answer(puzzle: Puzzle, openings: [Opening], settings: Settings) -> Answer? {
+  // Each worker is sent the puzzle and the whole budget, however many workers there are.
+  claim before WorkerProcess.search(_, sent, _) {
+    sent == protocol.line(Job { puzzle, budget: settings.budget })
+  }
+
   job_line = protocol.line(Job { puzzle, budget: settings.budget })
   work = Work { puzzle, job_line, openings, settings }
   with Branches = Ledger.new(openings.size) {
