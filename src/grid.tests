@@ -1,3 +1,6 @@
+import random
+import ./model
+
 fn slots_of(text: Str) -> List<Text> {
   parse(text).slots.map(slot => "{slot.name()} {slot.squares}")
 }
@@ -17,6 +20,21 @@ test "a single square isn't a slot, and a slot stops at the edge" {
   expect slots_of("..\n#.") == ["1-Across [0, 1]", "2-Down [1, 3]"]
   expect slots_of("..#..") == ["1-Across [0, 1]", "2-Across [3, 4]"]
   expect slots_of(".\n.") == ["1-Down [0, 1]"]
+}
+
+type Side = Int where 1 <= it <= 7
+
+test "any pattern of blocks has the model's slots" (width: Side, height: Side, seed: u32) {
+  var rng = random.new(seed)
+  squares = List.filled_by(width * height, _ => "#AAA"[rng.below(4)])
+  text = squares.chunks(width).map(row => row.utf8_lossy()).join("\n")
+  entries = model.entries_of(width, squares)
+  if entries.is_empty() {
+    expect parse(text) fails :no_slots
+  } else {
+    expect parse(text).width == width and parse(text).squares == squares
+    expect slots_of(text) == entries.map(entry => "{entry.name} {entry.squares}")
+  }
 }
 
 test "case, empty lines and line endings don't matter" {

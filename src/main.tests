@@ -111,9 +111,8 @@ test "any number of workers print the same, and it's the model's earliest fill" 
     result = run_command("{command} --branches 4 -j 3")
     expect result == run_command("{command} --branches 4 -j 1")
     if model.all_fills(puzzle).first() is some(fill) {
-      entries = result.stdout.lines().filter_map(line => line.cut(' ').1)
-      expect result.exit_code == 0
-      expect entries[..fill.size].join(" ") == fill.map(rank => puzzle.words[rank]).join(" ")
+      expect result
+        == CommandResult { stdout: "{model.shown(puzzle, fill)}This is the earliest fill.\n" }
     } else {
       expect result.exit_code == 1
     }
