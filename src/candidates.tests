@@ -50,3 +50,9 @@ test "candidates are listed across chunks" {
   words = List.filled_by(count, n => n.zero_pad(3)).join(" ")
   expect at_first(puzzle_of("...", words)) == [words]
 }
+
+test "a given letter rules out words in every chunk" {
+  words = List.filled_by(200, n => n.zero_pad(3))
+  expect at_first(puzzle_of("..7", words.join(" ")))
+    == [words.filter(word => word.ends_with("7")).join(" ")]
+}

@@ -63,6 +63,14 @@ test "having more workers than branches doesn't split the search further" with s
   })
 }
 
+test "given letters are kept when their word is far down the list" with scenarios {
+  words = List.filled_by(3 * 26, n => "{Char(u8('A' + n / 26))}{Char(u8('A' + n % 26))}")
+  with_files("ZA", "{words.join(" ")} ZA", () => {
+    expect run_command("grid words")
+      == CommandResult { stdout: "ZA\n\n1-Across ZA\n\nThis is the earliest fill.\n" }
+  })
+}
+
 test "a byte-order mark is skipped" with scenarios {
   with_files("\u{feff}..", "\u{feff}at", () => { expect run_command("grid words").exit_code == 0 })
 }

@@ -1,6 +1,7 @@
 // Puzzles that several modules' tests use.
 import random
 import ./grid
+import ./model
 import ./puzzle { Puzzle }
 import ./word_list
 
@@ -37,4 +38,34 @@ pub fn random_puzzle(seed: u32) -> Puzzle {
   })
 
   puzzle_of(rows, words.join(" "), allows_repeats: rng.below(4) == 0)
+}
+
+// A ? is a letter that's given.
+const shapes_with_letters: List<Text> = ["?. ..", ".. .?", "..? #.#", "?.. ##. #?.", "?.#.? .###."]
+
+// A puzzle with given letters, and with a few 64-word chunks of each length. It has at least one
+// fill unless its words repeat, and they may be anywhere in the list.
+pub fn long_list_puzzle(seed: u32) -> Puzzle {
+  var rng = random.new(seed)
+  var words = List.filled_by(150 + rng.below(350), _ => random_word(edit rng, 2 + rng.below(2)))
+  shape = shapes_with_letters[rng.below(shapes_with_letters.size)]
+  var rows = "", solved = List<u8>()
+  for square in shape.bytes {
+    letter = random_word(edit rng, 1)[0]
+    rows.add(if square == '?' { "{Char(letter)}" } else { "{Char(square)}" })
+    if square != ' ' {
+      solved.push(if square == '#' { square } else { letter })
+    }
+  }
+
+  for entry in model.entries_of(shape.bytes.find_or_end(' '), solved) {
+    words.push(entry.squares.map(at => solved[at]).utf8_lossy())
+  }
+
+  rng.shuffle(edit words)
+  puzzle_of(rows, words.join(" "), allows_repeats: rng.below(4) == 0)
+}
+
+fn random_word(edit rng: random.Rng, length: Size) -> Text {
+  rng.below(36.pow(length)).to_radix(36, length).upper_ascii()
 }

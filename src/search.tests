@@ -1,6 +1,6 @@
 import random
 import ./model
-import ./samples { puzzle_of, random_puzzle }
+import ./samples { long_list_puzzle, puzzle_of, random_puzzle }
 
 const plenty = 1_000_000
 
@@ -53,6 +53,11 @@ test "it agrees with the model when the words span several chunks" (seed: u32) {
   var rng = random.new(seed)
   words = List.filled_by(150, _ => rng.below(36 * 36).to_radix(36, 2))
   puzzle = puzzle_of(".. ..", words.join(" "))
+  expect Searcher.new(puzzle).search([], plenty) == earliest_of(model.all_fills(puzzle))
+}
+
+test "it agrees with the model when letters are given and the list is long" (seed: u32) {
+  puzzle = long_list_puzzle(seed)
   expect Searcher.new(puzzle).search([], plenty) == earliest_of(model.all_fills(puzzle))
 }
 
