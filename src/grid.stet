@@ -1,4 +1,5 @@
 // The constructor's grid, and the slots that have to be filled in it.
+import json { Json }
 
 pub const block: u8 = '#'
 pub const blank: u8 = '.'
@@ -15,7 +16,18 @@ pub fn Slot.name(self) -> Text { "{@number}-{@direction.title}" }
 
 // `squares` goes row by row, and holds a block, a blank or a capital for each. `slots` is in the
 // fixed sequence by which fills are compared.
-pub data Grid { width: Width, squares: List<u8>, slots: List<Slot> }
+pub type Grid {
+  pub readonly width: Width,
+  pub readonly squares: List<u8>,
+  pub readonly slots: List<Slot>,
+}
+  claim every slot in @slots {
+    every position, at in slot.squares {
+      at < @squares.size and every earlier in 0..position { slot.squares[earlier] < at }
+    }
+  }
+
+pub Grid is Json
 
 pub type Width = Size where it >= 1
 
@@ -39,7 +51,75 @@ GridError is Shown {
 // Digits count as letters, since published word lists have entries such as R2D2.
 pub fn is_letter(byte: u8) -> Bool { byte is 'A'..='Z' | '0'..='9' }
 
+// How far it is from a square to the next one in this direction.
+spec fn step_of(width: Width, direction: Direction) -> Int {
+  if direction is :across { 1 } else { width }
+}
+
+// Says whether a word would go on from this square to the next one.
+spec fn goes_on(squares: [u8], width: Width, direction: Direction, at: Int) -> Bool {
+  next = at + step_of(width, direction)
+  0 <= at
+    and next < squares.size
+    and (direction is :down or next % width != 0)
+    and squares[at] != block
+    and squares[next] != block
+}
+
+spec fn starts_word(squares: [u8], width: Width, direction: Direction, at: Int) -> Bool {
+  goes_on(squares, width, direction, at)
+    and not goes_on(squares, width, direction, at - step_of(width, direction))
+}
+
+// The slot goes in a straight line, from a block or an edge to the next one.
+spec fn is_whole_run(squares: [u8], width: Width, slot: Slot) -> Bool {
+  run = slot.squares
+  run.size >= 2
+    and starts_word(squares, width, slot.direction, run[0])
+    and not goes_on(squares, width, slot.direction, run[run.size - 1])
+    and every position in 1..run.size {
+      goes_on(squares, width, slot.direction, run[position - 1])
+        and run[position] == run[position - 1] + step_of(width, slot.direction)
+    }
+}
+
+spec fn start_of(slot: Slot) -> Int { slot.squares.first() else 0 }
+
+spec fn has_slot(slots: [Slot], direction: Direction, at: Int) -> Bool {
+  any slot in slots { slot.direction == direction and start_of(slot) == at }
+}
+
+spec fn is_next_clue(slot: Slot, next: Slot) -> Bool {
+  if start_of(next) == start_of(slot) {
+    next.number == slot.number and slot.direction is :across and next.direction is :down
+  } else {
+    next.number == slot.number + 1 and start_of(next) > start_of(slot)
+  }
+}
+
+// These are all the slots that begin before `end`, numbered and ordered as clues are.
+spec fn are_slots_before(end: Int, squares: [u8], width: Width, slots: [Slot]) -> Bool {
+  (every slot in slots { is_whole_run(squares, width, slot) and start_of(slot) < end })
+    and (every at in 0..end {
+      (not starts_word(squares, width, :across, at) or has_slot(slots, :across, at))
+        and (not starts_word(squares, width, :down, at) or has_slot(slots, :down, at))
+    })
+    and (slots.is_empty() or slots[0].number == 1)
+    and every index in 1..slots.size { is_next_clue(slots[index - 1], slots[index]) }
+}
+
 pub fn parse(text: Str) -> Grid {
+  // The slots are just the runs of two or more squares, and every blank is in one.
+  claim if succeeds {
+    are_slots_before(result.squares.size, result.squares, result.width, result.slots)
+  }
+
+  claim if succeeds {
+    every at, square in result.squares {
+      square != blank or any slot in result.slots { slot.squares.has(at) }
+    }
+  }
+
   var width = 0, squares = List<u8>()
   for index, line in text.lines() {
     row = line.trim_end().upper_ascii()
@@ -66,8 +146,17 @@ pub fn parse(text: Str) -> Grid {
 
 // Returns the slots in the order of their clue numbers, with across before down.
 fn find_slots(squares: [u8], width: Width) -> List<Slot> {
+  claim are_slots_before(squares.size, squares, width, result)
+  claim every slot in result {
+    every position, at in slot.squares {
+      at < squares.size and every earlier in 0..position { slot.squares[earlier] < at }
+    }
+  }
+
   var slots = List<Slot>()
   for at in 0..squares.size {
+    invariant are_slots_before(at, squares, width, slots)
+
     number = (slots.last()?.number else 0) + 1
     column = at % width
     if column == 0 or squares[at - 1] == block {
@@ -88,6 +177,16 @@ fn find_slots(squares: [u8], width: Width) -> List<Slot> {
 
 // Returns the positions from `start` up to the next block, or the end of `squares`.
 fn run_from(squares: [u8], start: Size, step: Width) -> List<Size> {
+  claim every position, at in result {
+    at < squares.size
+      and squares[at] != block
+      and at == (if position == 0 { start } else { result[position - 1] + step })
+      and every earlier in 0..position { result[earlier] < at }
+  }
+
+  spec end = if result.last() is some(last) { last + step } else { start }
+  claim end >= squares.size or squares[end] == block
+
   var run = List<Size>(), at: Int = start
   while at < squares.size and squares[at] != block {
     run.push(at)
@@ -99,8 +198,18 @@ fn run_from(squares: [u8], start: Size, step: Width) -> List<Size> {
 
 // Finds a blank that no word could ever fill.
 fn find_lone_square(squares: [u8], slots: [Slot]) -> Size? {
+  claim if result is none {
+    every at, square in squares {
+      square != blank or any slot in slots { slot.squares.has(at) }
+    }
+  }
+
   var is_lone = squares.map(square => square == blank)
-  for slot in slots {
+  for done, slot in slots {
+    invariant every at, square in squares {
+      is_lone[at] or square != blank or any index in 0..done { slots[index].squares.has(at) }
+    }
+
     for at in slot.squares { is_lone[at] = false }
   }
 
