@@ -1,19 +1,80 @@
 // What's to be filled, and what counts as a fill. This knows nothing of how fills are found.
 import ./grid { Grid, Slot }
-import ./word_list { Rank }
+import ./word_list { Rank, Word }
 
-pub data Puzzle { grid: Grid, words: List<Text>, allows_repeats: Bool }
+pub data Puzzle { grid: Grid, words: List<Word>, allows_repeats: Bool }
 
 // A word for each slot, in the slots' sequence. So `<` says which of two fills is earlier.
 pub type Fill = List<Rank>
 
+// What it means to be a fill. Every claim about fills comes down to this.
+pub spec fn Puzzle.is_fill(self, fill: [Rank]) -> Bool {
+  fill.size == @grid.slots.size
+    and (every slot, rank in fill { @can_hold(slot, rank) })
+    and (every slot in 0..fill.size {
+      every other in 0..slot { @agree(slot, fill[slot], other, fill[other]) }
+    })
+    and (@allows_repeats or fill.all_distinct(rank => rank))
+}
+
+// The word is in the list, is as long as the slot, and has the letters that were given there.
+pub spec fn Puzzle.can_hold(self, slot: Int, rank: Rank) -> Bool {
+  0 <= slot < @grid.slots.size
+    and rank < @words.size
+    and @words[rank].size == @grid.slots[slot].squares.size
+    and every position, at in @grid.slots[slot].squares {
+      @grid.squares[at] == grid.blank or @grid.squares[at] == @words[rank][position]
+    }
+}
+
+// The two words have the same letter wherever their slots cross.
+pub spec fn Puzzle.agree(self, slot: Int, rank: Rank, other: Int, other_rank: Rank) -> Bool {
+  require @can_hold(slot, rank), @can_hold(other, other_rank)
+
+  every position, at in @grid.slots[slot].squares {
+    every other_position, other_at in @grid.slots[other].squares {
+      at != other_at or @words[rank][position] == @words[other_rank][other_position]
+    }
+  }
+}
+
+// Reading along the slot in these squares gives the word.
+spec fn Puzzle.spells(self, squares: [u8], slot: Int, rank: Rank) -> Bool {
+  @can_hold(slot, rank)
+    and squares.size == @grid.squares.size
+    and every position, at in @grid.slots[slot].squares { squares[at] == @words[rank][position] }
+}
+
+// These squares have the constructor's own letters and blocks.
+spec fn Puzzle.is_kept_in(self, squares: [u8]) -> Bool {
+  squares.size == @grid.squares.size
+    and every at, given in @grid.squares { given == grid.blank or squares[at] == given }
+}
+
 // Returns the grid's squares with the fill written in, or none if it isn't a fill of this puzzle.
 pub fn Puzzle.draw(self, fill: [Rank]) -> List<u8>? {
+  claim (result is not none) == @is_fill(fill)
+  claim if result is some(drawn) {
+    @is_kept_in(drawn) and every slot, rank in fill { @spells(drawn, slot, rank) }
+  }
+
   if fill.size != @grid.slots.size { return none }
   if not @allows_repeats and Set.of(fill).size != fill.size { return none }
 
   var squares = copy @grid.squares
   for index, slot in @grid.slots {
+    invariant @is_kept_in(squares)
+    invariant every done in 0..index { @spells(squares, done, fill[done]) }
+
+    // A real fill's later words find nothing in their way.
+    invariant if @is_fill(fill) {
+      every later in index..fill.size {
+        every position, at in @grid.slots[later].squares {
+          squares[at] == grid.blank or squares[at] == @words[fill[later]][position]
+        }
+      }
+    }
+
     word = try @words.get(fill[index])
     if not fits(squares, slot, word) { return none }
     for position, at in slot.squares { squares[at] = word[position] }
@@ -34,5 +95,11 @@ fn fits(squares: [u8], slot: Slot, word: [u8]) -> Bool {
 
 // Finds a slot that no word fits even by itself, which is the usual reason for having no fill.
 pub fn Puzzle.hopeless_slot(self) -> read Slot? {
+  claim if result is some(named) {
+    any slot in 0..@grid.slots.size {
+      @grid.slots[slot] == named and every rank in 0..@words.size { not @can_hold(slot, rank) }
+    }
+  }
+
   @grid.slots.first_where(slot => not @words.any(word => fits(@grid.squares, slot, word)))
 }

@@ -22,6 +22,9 @@ pub fn verdict(answer: Answer) -> Verdict {
 }
 
 pub fn text(puzzle: Puzzle, answer: Answer) -> Text {
+  // It would panic sooner than show anything else.
+  claim if answer.fill is some(fill) { puzzle.is_fill(fill) }
+
   shown = if answer.fill is some(fill) { show_fill(puzzle, fill) } else { "" }
   reasons = reasons_for(puzzle, answer)
   explanation = if reasons.is_empty() { "" } else { ": {reasons.join(", and ")}" }

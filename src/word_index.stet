@@ -1,6 +1,6 @@
 // Tables that are built once for a puzzle, so that the search can test 64 words at a time.
 import ./puzzle { Puzzle }
-import ./word_list { Rank }
+import ./word_list { Rank, Word }
 
 const letter_count = 36
 pub type Letter = Int where 0 <= it < letter_count
@@ -20,7 +20,7 @@ pub type WordGroup {
 }
 
 fn WordGroup.new(
-  words: [Text],
+  words: [Word],
   length: Size,
   take ranks: List<Rank>,
   take slots: List<Size>,

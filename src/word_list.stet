@@ -4,6 +4,8 @@ import ./grid
 // A word's position in the list, from 0.
 pub type Rank = Size
 
+pub type Word = Text where it.bytes.all(grid.is_letter)
+
 pub data BadWord { line: Int }
 
 BadWord is Shown {
@@ -11,8 +13,11 @@ BadWord is Shown {
 }
 
 // Returns the words in capitals. One that's listed twice keeps its first place.
-pub fn parse(text: Str) -> List<Text> {
-  var words = Set<Text>()
+pub fn parse(text: Str) -> List<Word> {
+  // So two different ranks are never the same word.
+  claim if succeeds { result.all_distinct(word => word) }
+
+  var words = Set<Word>()
   for index, line in text.lines() {
     if line.is_blank() { continue }
 
