@@ -1,9 +1,11 @@
 // The words that could still go in each slot. Placing a word rules out those that disagree with
 // it, then those that agreed only with them, and so on. It never rules out a word that's part of a
 // fill, so it makes the search shorter without changing which fill comes first.
+part proofs/candidates
+
 import ./grid
-import ./puzzle { Puzzle }
-import ./word_index { Crossing, WordIndex, letter_of }
+import ./puzzle { Fill, Puzzle }
+import ./word_index { Crossing, Letter, WordGroup, WordIndex, has_member, letter_of }
 import ./word_list { Rank }
 
 // `chunks` has the set of letters that each square could hold, and then each slot's set of words.
@@ -21,12 +23,32 @@ data Change { at: Size, before: u64 }
 // A point that `undo` can go back to.
 pub type Checkpoint { trail_size: Size }
 
+// It's a real fill, and none of its words or letters has been ruled out.
+pub spec fn Candidates.allows(self, index: WordIndex, fill: Fill) -> Bool {
+  has_fill(@chunks, @starts, index, fill)
+}
+
 // Returns the candidates before any word is placed, or none if they show that there's no fill.
 pub fn Candidates.new(puzzle: Puzzle, index: WordIndex) -> Candidates? {
+  proved require identical(index.puzzle, puzzle)
+  claim every fill: Fill {
+    if puzzle.is_fill(fill) { result is some(found) and found.allows(index, fill) }
+  }
+
   var chunks = List.filled(puzzle.grid.squares.size, word_index.all_letters), starts = List<Size>()
   for slot in 0..index.slots.size {
+    invariant has_first_sets(chunks, starts, index) and starts.size == slot
+
+    spec (chunks_before, starts_before) = (chunks, starts)
     starts.push(chunks.size)
     chunks.append(words_that_fit(puzzle, index, slot))
+    proof adds_first_set(chunks_before, starts_before, index, chunks[chunks_before.size..])
+  }
+
+  prove every fill: Fill {
+    if puzzle.is_fill(fill) { has_fill(chunks, starts, index, fill) }
+  } by {
+    first_sets_have_fill(chunks, starts, index, fill)
   }
 
   var candidates = Candidates { chunks, starts, is_narrowed: List.filled(starts.size, false) }
@@ -38,13 +60,30 @@ pub fn Candidates.new(puzzle: Puzzle, index: WordIndex) -> Candidates? {
 
 // Returns the set of words that agree with the letters that were given in the slot.
 fn words_that_fit(puzzle: Puzzle, index: WordIndex, slot: Size) -> List<u64> {
+  proved require identical(index.puzzle, puzzle), slot < index.slots.size
+  claim is_first_set(result, index, slot)
+
   group = index.group_of(slot)
   var words = List<u64>.filled(group.ranks.size / 64, u64.max_value())
   if group.ranks.size % 64 > 0 { words.push((u64(1) << (group.ranks.size % 64)) - 1) }
   for position, square in puzzle.grid.slots[slot].squares {
+    invariant words.size == group.chunk_count
+    invariant every bit, rank in group.ranks {
+      has_member(words, 0, bit) == has_givens_before(position, puzzle, slot, rank)
+    }
+
     given = puzzle.grid.squares[square]
     if given == grid.blank { continue }
-    for at, chunk in group.having(position, letter_of(given)) { words[at] &= chunk }
+    spec before = words
+    having = group.having(position, letter_of(given))
+    for at, chunk in having {
+      invariant words.size == before.size
+      invariant every i in 0..words.size {
+        words[i] == if i < at { before[i] & having[i] } else { before[i] }
+      }
+
+      words[at] &= chunk
+    }
   }
 
   words
@@ -70,9 +109,19 @@ pub fn Candidates.next_word(self, index: WordIndex, slot: Size, after: Rank?) ->
 // Puts a word of the slot's length in it. Returns false if that leaves some slot without a
 // candidate, and then the caller has to undo it.
 pub fn Candidates.place(edit self, index: WordIndex, slot: Size, word: Rank) -> Bool {
+  claim every fill: Fill {
+    if (old self).allows(index, fill) and fill.get(slot) == word { result and @allows(index, fill) }
+  }
+
   bit = index.bit_of_rank[word]
   for at in 0..index.group_of(slot).chunk_count {
-    @keep_words(slot, at, if at == bit / 64 { u64(1) << (bit % 64) } else { 0 })
+    invariant every fill: Fill {
+      if (old self).allows(index, fill) and fill.get(slot) == word { @allows(index, fill) }
+    }
+
+    kept: u64 = if at == bit / 64 { u64(1) << (bit % 64) } else { 0 }
+    proof masking_words_keeps_fills(self, index, slot, at, kept)
+    @keep_words(slot, at, kept)
   }
 
   @propagate(index)
@@ -96,6 +145,9 @@ fn Candidates.set(edit self, at: Size, chunk: u64) {
 
 // Keeps only these words in one chunk of the slot's set.
 fn Candidates.keep_words(edit self, slot: Size, at: Size, kept: u64) {
+  claim @starts == old @starts and slot < @starts.size and @starts[slot] + at < @chunks.size
+  claim @chunks == masked(old @chunks, @starts[slot] + at, kept)
+
   before = @chunks[@starts[slot] + at]
   if (before & kept) == before { return }
   @set(@starts[slot] + at, before & kept)
@@ -108,21 +160,41 @@ fn Candidates.note_narrowed(edit self, slot: Size) {
 
 // Passes each slot's losses on to the others, and returns false if one is left with no word.
 fn Candidates.propagate(edit self, index: WordIndex) -> Bool {
+  claim every fill: Fill {
+    if (old self).allows(index, fill) { result and @allows(index, fill) }
+  }
+
   var is_possible = true, occupied = List<Size>()
   while @narrowed.pop_front() is some(slot) {
+    invariant every fill: Fill {
+      if (old self).allows(index, fill) { is_possible and @allows(index, fill) }
+    }
+
     @is_narrowed[slot] = false
     if not is_possible { continue }  // The queue still has to be emptied, for the next placement.
 
     // Most chunks are soon empty, so the rest of the work looks only at the others.
     occupied.clear()
     for at, chunk in @words_of(index, slot) {
+      invariant every done in 0..at { @chunks[@starts[slot] + done] == 0 or occupied.has(done) }
+
       if chunk != 0 { occupied.push(at) }
+    }
+
+    prove every fill: Fill {
+      if (old self).allows(index, fill) { occupied.has(bit_in(index, fill, slot) / 64) }
+    } by {
+      word_is_in_set(self, index, fill, slot)
     }
 
     is_possible = not occupied.is_empty()
     if not is_possible { continue }
     if not index.allows_repeats and occupied is [at] { @reserve_last_word(index, slot, at) }
     for crossing in index.slots[slot].crossings {
+      invariant every fill: Fill {
+        if (old self).allows(index, fill) { @allows(index, fill) }
+      }
+
       @narrow_crossing(index, slot, occupied, crossing)
     }
   }
@@ -132,10 +204,26 @@ fn Candidates.propagate(edit self, index: WordIndex) -> Bool {
 
 // If the slot's one occupied chunk has a single word, no other slot can have that word.
 fn Candidates.reserve_last_word(edit self, index: WordIndex, slot: Size, at: Size) {
+  proved require slot < index.slots.size, not index.allows_repeats
+  claim every fill: Fill {
+    if (old self).allows(index, fill) and bit_in(index, fill, slot) / 64 == at {
+      @allows(index, fill)
+    }
+  }
+
   chunk = @chunks[@starts[slot] + at]
   if chunk.count_ones() != 1 { return }
   for other in index.group_of(slot).slots {
-    if other != slot { @keep_words(other, at, ~chunk) }
+    invariant every fill: Fill {
+      if (old self).allows(index, fill) and bit_in(index, fill, slot) / 64 == at {
+        @allows(index, fill)
+      }
+    }
+
+    if other == slot { continue }
+    proof last_word_is_not_elsewhere(old self, index, slot, other, at, chunk)
+    proof masking_words_keeps_fills(self, index, other, at, ~chunk)
+    @keep_words(other, at, ~chunk)
   }
 }
 
@@ -148,15 +236,33 @@ fn Candidates.narrow_crossing(
   occupied: [Size],
   crossing: Crossing,
 ) {
+  proved require slot < index.slots.size, index.slots[slot].crossings.has(crossing)
+  claim every fill: Fill {
+    if (old self).allows(index, fill) and occupied.has(bit_in(index, fill, slot) / 64) {
+      @allows(index, fill)
+    }
+  }
+
   words = @words_of(index, slot)
-  var kept: u64 = 0
-  each_letter(@chunks[crossing.square], letter => {
-    having = index.group_of(slot).having(crossing.position, letter)
-    if occupied.any(at => (words[at] & having[at]) != 0) { kept |= u64(1) << letter }
-  })
+  kept = letters_in_use(
+    index.group_of(slot),
+    words,
+    occupied,
+    crossing.position,
+    @chunks[crossing.square],
+  )
+  prove every fill: Fill {
+    if @allows(index, fill) and occupied.has(bit_in(index, fill, slot) / 64) {
+      has_bit(kept, letter_in(index, fill, slot, crossing.position))
+    }
+  } by {
+    word_is_in_set(self, index, fill, slot)
+    word_has_letter(self, index, fill, slot, crossing)
+  }
 
   lost = @chunks[crossing.square] & ~kept
   if lost == 0 { return }
+  proof narrowing_letters_keeps_fills(self, index, slot, crossing, kept)
   @set(crossing.square, kept)
 
   // Either set of letters picks out the same words, so this goes through the smaller.
@@ -164,20 +270,92 @@ fn Candidates.narrow_crossing(
   other = index.group_of(crossing.other_slot)
   start = @starts[crossing.other_slot]
   for at in 0..other.chunk_count {
-    if @chunks[start + at] == 0 { continue }
-    var matching: u64 = 0
-    each_letter(if goes_by_kept { kept } else { lost }, letter => {
-      matching |= other.having(crossing.other_position, letter)[at]
-    })
+    invariant every fill: Fill {
+      if (old self).allows(index, fill) and occupied.has(bit_in(index, fill, slot) / 64) {
+        @allows(index, fill)
+      }
+    }
 
-    @keep_words(crossing.other_slot, at, if goes_by_kept { matching } else { ~matching })
+    if @chunks[start + at] == 0 { continue }
+    matching =
+      words_with_any(other, at, crossing.other_position, if goes_by_kept { kept } else { lost })
+    agreeing = if goes_by_kept { matching } else { ~matching }
+    prove every fill: Fill {
+      bit = bit_in(index, fill, crossing.other_slot)
+      if (old self).allows(index, fill)
+          and occupied.has(bit_in(index, fill, slot) / 64)
+          and bit / 64 == at {
+        has_bit(agreeing, bit % 64)
+      }
+    } by {
+      word_has_letter(old self, index, fill, slot, crossing)
+    }
+
+    proof masking_words_keeps_fills(self, index, crossing.other_slot, at, agreeing)
+    @keep_words(crossing.other_slot, at, agreeing)
   }
 }
 
-inline fn each_letter(letters: u64, visit: fn(word_index.Letter)) {
-  var left = letters
-  while left != 0 {
-    visit(left.trailing_zeros())
-    left &= left - 1
+// Returns those of the letters that one of the words has at this position.
+inline fn letters_in_use(
+  group: WordGroup,
+  words: [u64],
+  occupied: [Size],
+  position: Size,
+  letters: u64,
+) -> u64 {
+  claim every letter in 0..64 {
+    if has_bit(letters, letter) and is_in_use(group, words, occupied, position, letter) {
+      has_bit(result, letter)
+    }
   }
+
+  var used: u64 = 0, left = letters
+  while left != 0 {
+    invariant every letter in 0..64 {
+      if has_bit(letters, letter) and is_in_use(group, words, occupied, position, letter) {
+        has_bit(used, letter) or has_bit(left, letter)
+      }
+    }
+
+    letter = take_first_letter(edit left)
+    having = group.having(position, letter)
+    if occupied.any(at => (words[at] & having[at]) != 0) { used |= u64(1) << letter }
+  }
+
+  used
+}
+
+// Returns one chunk of the set of words that have any of the letters at this position.
+inline fn words_with_any(group: WordGroup, at: Size, position: Size, letters: u64) -> u64 {
+  claim every bit in 0..group.ranks.size {
+    if bit / 64 == at {
+      has_bit(result, bit % 64) == has_any_letter(group, bit, position, letters)
+    }
+  }
+
+  var words: u64 = 0, left = letters
+  while left != 0 {
+    invariant left & letters == left
+    invariant every bit in 0..group.ranks.size {
+      if bit / 64 == at {
+        has_bit(words, bit % 64) == has_any_letter(group, bit, position, letters & ~left)
+      }
+    }
+
+    words |= group.having(position, take_first_letter(edit left))[at]
+  }
+
+  words
+}
+
+inline fn take_first_letter(edit letters: u64) -> Letter {
+  claim has_bit(old letters, result)
+  claim every letter in 0..64 {
+    has_bit(letters, letter) == (has_bit(old letters, letter) and letter != result)
+  }
+
+  first = letters.trailing_zeros()
+  letters &= letters - 1
+  first
 }

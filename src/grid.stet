@@ -21,6 +21,7 @@ pub type Grid {
   pub readonly squares: List<u8>,
   pub readonly slots: List<Slot>,
 }
+  claim every square in @squares { square == block or square == blank or is_letter(square) }
   claim every slot in @slots {
     every position, at in slot.squares {
       at < @squares.size and every earlier in 0..position { slot.squares[earlier] < at }

@@ -4,7 +4,7 @@ part proofs/word_index
 import ./puzzle { Puzzle }
 import ./word_list { Rank, Word }
 
-const letter_count = 36
+pub const letter_count = 36
 pub type Letter = Int where 0 <= it < letter_count
 
 // A set of letters has a bit for each.
