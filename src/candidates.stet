@@ -21,11 +21,26 @@ pub type Candidates {
 data Change { at: Size, before: u64 }
 
 // A point that `undo` can go back to.
-pub type Checkpoint { trail_size: Size }
+pub type Checkpoint { pub readonly trail_size: Size }
 
 // It's a real fill, and none of its words or letters has been ruled out.
 pub spec fn Candidates.allows(self, index: WordIndex, fill: Fill) -> Bool {
   has_fill(@chunks, @starts, index, fill)
+}
+
+// Undoing to this checkpoint would allow the fill.
+pub spec fn Candidates.allowed_at(self, point: Checkpoint, index: WordIndex, fill: Fill) -> Bool {
+  point.trail_size <= @trail.size
+    and has_fill(rewound(@chunks, @trail, point.trail_size), @starts, index, fill)
+}
+
+// Each checkpoint of the earlier state still leads back to where it did.
+pub spec fn Candidates.follows(self, earlier: Candidates) -> Bool {
+  @starts == earlier.starts
+    and @trail.size >= earlier.trail.size
+    and every size in 0..=earlier.trail.size {
+      rewound(@chunks, @trail, size) == rewound(earlier.chunks, earlier.trail, size)
+    }
 }
 
 // Returns the candidates before any word is placed, or none if they show that there's no fill.
@@ -89,14 +104,48 @@ fn words_that_fit(puzzle: Puzzle, index: WordIndex, slot: Size) -> List<u64> {
   words
 }
 
+pub spec fn is_after(word: Rank, other: Rank?) -> Bool {
+  if other is some(rank) { word > rank } else { true }
+}
+
 // Returns the slot's best candidate, or its next one after a word of its length.
 pub fn Candidates.next_word(self, index: WordIndex, slot: Size, after: Rank?) -> Rank? {
+  proved require if after is some(rank) { index.has_length_of(slot, rank) }
+  claim if result is some(word) { index.has_length_of(slot, word) and is_after(word, after) }
+
+  // It skips no word that a fill has there.
+  claim every fill: Fill {
+    if @allows(index, fill) and fill.get(slot) is some(needed) and is_after(needed, after) {
+      result is some(word) and word <= needed
+    }
+  }
+
   words = @words_of(index, slot)
   first_bit = if after is some(rank) { index.bit_of_rank[rank] + 1 } else { 0 }
+  prove every fill: Fill {
+    if @allows(index, fill) and fill.get(slot) is some(needed) and is_after(needed, after) {
+      bit = bit_in(index, fill, slot)
+      bit >= first_bit
+        and has_member(words, 0, bit)
+        and index.group_of(slot).ranks.get(bit) == needed
+    }
+  } by {
+    word_is_in_set(self, index, fill, slot)
+  }
+
   var wanted = u64.max_value() <<% (first_bit % 64)
   for at in first_bit / 64..words.size {
+    invariant wanted
+      == if at == first_bit / 64 { u64.max_value() <<% (first_bit % 64) } else { u64.max_value() }
+    invariant every bit in first_bit..at * 64 { not has_member(words, 0, bit) }
+
     found = words[at] & wanted
     if found != 0 {
+      prove at * 64 + found.trailing_zeros() >= first_bit
+      prove every bit in first_bit..at * 64 + found.trailing_zeros() {
+        not has_member(words, 0, bit)
+      }
+
       return index.group_of(slot).ranks[at * 64 + found.trailing_zeros()]
     }
 
@@ -109,6 +158,7 @@ pub fn Candidates.next_word(self, index: WordIndex, slot: Size, after: Rank?) ->
 // Puts a word of the slot's length in it. Returns false if that leaves some slot without a
 // candidate, and then the caller has to undo it.
 pub fn Candidates.place(edit self, index: WordIndex, slot: Size, word: Rank) -> Bool {
+  claim @follows(old self)
   claim every fill: Fill {
     if (old self).allows(index, fill) and fill.get(slot) == word { result and @allows(index, fill) }
   }
@@ -130,7 +180,21 @@ pub fn Candidates.place(edit self, index: WordIndex, slot: Size, word: Rank) -> 
 pub fn Candidates.checkpoint(self) -> Checkpoint { Checkpoint { trail_size: @trail.size } }
 
 pub fn Candidates.undo(edit self, to: Checkpoint) {
-  for change in reverse @trail[to.trail_size..] { @chunks[change.at] = change.before }
+  claim (old self).follows(self) and @checkpoint() == to
+
+  for at, change in reverse @trail[to.trail_size..] {
+    invariant @chunks == rewound(old @chunks, @trail, to.trail_size + at)
+
+    proof rewinds_one_more(old @chunks, @trail, to.trail_size + at)
+    @chunks[change.at] = change.before
+  }
+
+  prove every size in 0..=to.trail_size {
+    rewound(@chunks, @trail[..to.trail_size], size) == rewound(old @chunks, @trail, size)
+  } by {
+    rewinds_in_stages(old @chunks, @trail, to.trail_size, size)
+  }
+
   @trail.truncate(to.trail_size)
 }
 
@@ -139,12 +203,16 @@ fn Candidates.words_of(self, index: WordIndex, slot: Size) -> [u64] {
 }
 
 fn Candidates.set(edit self, at: Size, chunk: u64) {
+  claim at < @chunks.size and @chunks == (old @chunks).with_item_at(at, chunk)
+  claim @follows(old self)
+
   @trail.push(Change { at, before: @chunks[at] })
   @chunks[at] = chunk
 }
 
 // Keeps only these words in one chunk of the slot's set.
 fn Candidates.keep_words(edit self, slot: Size, at: Size, kept: u64) {
+  claim @follows(old self)
   claim @starts == old @starts and slot < @starts.size and @starts[slot] + at < @chunks.size
   claim @chunks == masked(old @chunks, @starts[slot] + at, kept)
 
@@ -160,6 +228,7 @@ fn Candidates.note_narrowed(edit self, slot: Size) {
 
 // Passes each slot's losses on to the others, and returns false if one is left with no word.
 fn Candidates.propagate(edit self, index: WordIndex) -> Bool {
+  claim @follows(old self)
   claim every fill: Fill {
     if (old self).allows(index, fill) { result and @allows(index, fill) }
   }
@@ -205,6 +274,7 @@ fn Candidates.propagate(edit self, index: WordIndex) -> Bool {
 // If the slot's one occupied chunk has a single word, no other slot can have that word.
 fn Candidates.reserve_last_word(edit self, index: WordIndex, slot: Size, at: Size) {
   proved require slot < index.slots.size, not index.allows_repeats
+  claim @follows(old self)
   claim every fill: Fill {
     if (old self).allows(index, fill) and bit_in(index, fill, slot) / 64 == at {
       @allows(index, fill)
@@ -237,6 +307,7 @@ fn Candidates.narrow_crossing(
   crossing: Crossing,
 ) {
   proved require slot < index.slots.size, index.slots[slot].crossings.has(crossing)
+  claim @follows(old self)
   claim every fill: Fill {
     if (old self).allows(index, fill) and occupied.has(bit_in(index, fill, slot) / 64) {
       @allows(index, fill)

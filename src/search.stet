@@ -61,6 +61,11 @@ fn complete(
 
   var placements = 0, before_each = List<Checkpoint>(), last_tried: Rank? = none
   while fill.size < index.slots.size {
+    invariant Candidates.place.calls.size == placements and placements <= budget
+    invariant fill.size == old fill.size + before_each.size
+    invariant every slot in old fill.size..fill.size { index.has_length_of(slot, fill[slot]) }
+    invariant if last_tried is some(tried) { index.has_length_of(fill.size, tried) }
+
     word = candidates.next_word(index, fill.size, last_tried) else {
       candidates.undo(before_each.pop() else return :no_fill)
       last_tried = fill.pop()

@@ -273,3 +273,30 @@ spec fn has_any_letter(group: WordGroup, bit: Int, position: Int, letters: u64) 
     has_bit(letters, letter) and group.has_letter(bit, position, letter)
   }
 }
+
+// What the chunks were when the trail had this size.
+spec fn rewound(chunks: [u64], trail: [Change], size: Int) -> [u64] {
+  if trail.size <= max(size, 0) { return chunks }
+  rewound(undone(chunks, trail[trail.size - 1]), trail[..trail.size - 1], size)
+}
+
+spec fn undone(chunks: [u64], change: Change) -> [u64] {
+  if change.at < chunks.size { chunks.with_item_at(change.at, change.before) } else { chunks }
+}
+
+proof fn rewinds_in_stages(chunks: [u64], trail: [Change], middle: Int, size: Int) {
+  require 0 <= size <= middle <= trail.size
+  claim rewound(rewound(chunks, trail, middle), trail[..middle], size)
+    == rewound(chunks, trail, size)
+
+  if middle < trail.size {
+    rewinds_in_stages(undone(chunks, trail[trail.size - 1]), trail[..trail.size - 1], middle, size)
+  }
+}
+
+proof fn rewinds_one_more(chunks: [u64], trail: [Change], size: Int) {
+  require 0 <= size < trail.size
+  claim rewound(chunks, trail, size) == undone(rewound(chunks, trail, size + 1), trail[size])
+
+  rewinds_in_stages(chunks, trail, size + 1, size)
+}
