@@ -103,3 +103,8 @@ pub fn Puzzle.hopeless_slot(self) -> read Slot? {
 
   @grid.slots.first_where(slot => not @words.any(word => fits(@grid.squares, slot, word)))
 }
+
+// In the first slot where they differ, `a` has the better word. Either may be just a few slots.
+pub spec fn beats(a: [Rank], b: [Rank]) -> Bool {
+  any slot in 0..min(a.size, b.size) { a[..slot] == b[..slot] and a[slot] < b[slot] }
+}

@@ -1,7 +1,9 @@
 // The search within one branch. It fills the slots in their sequence and tries each one's words
 // best first, so the first fill that it reaches is the branch's earliest.
-import ./candidates { Candidates, Checkpoint }
-import ./puzzle { Fill, Puzzle }
+part proofs/search
+
+import ./candidates { Candidates, Checkpoint, is_after }
+import ./puzzle { Fill, Puzzle, beats }
 import ./word_index { WordIndex }
 import ./word_list { Rank }
 
@@ -14,14 +16,42 @@ pub type Budget = Int where it >= 1
 pub type Finding = filled(Fill) | no_fill | over_budget
 
 pub type Searcher { pub readonly index: WordIndex, start: Candidates? }
+  claim every fill: Fill {
+    if @index.puzzle.is_fill(fill) { @start is some(found) and found.allows(@index, fill) }
+  }
+
+pub spec fn is_in_branch(fill: Fill, puzzle: Puzzle, opening: [Rank]) -> Bool {
+  puzzle.is_fill(fill) and opening.is_prefix_of(fill)
+}
+
+// The search hasn't missed anything: the branch has no earlier fill than the one found, and has
+// none at all if it's reported empty.
+pub spec fn misses_nothing(finding: Finding, puzzle: Puzzle, opening: [Rank]) -> Bool {
+  every other: Fill {
+    if is_in_branch(other, puzzle, opening) {
+      match finding {
+        :filled(fill) => not beats(other, fill)
+        :no_fill => false
+        :over_budget => true
+      }
+    }
+  }
+}
 
 pub fn Searcher.new(puzzle: Puzzle) -> Searcher {
+  claim identical(result.index.puzzle, puzzle)
+
   index = WordIndex.new(puzzle)
   Searcher { start: Candidates.new(puzzle, index), index }
 }
 
 // Every call starts afresh, so a branch ends the same way whichever worker gets it, and whenever.
 pub fn Searcher.search(self, opening: Opening, budget: Budget) -> Finding {
+  claim misses_nothing(result, @index.puzzle, opening)
+  claim complete.calls.size <= 1
+  claim before complete(_, _, _, allowed) { allowed == budget }
+  claim if result is :over_budget { complete returned :over_budget }
+
   candidates = @candidates_after(opening) else return :no_fill
   complete(@index, candidates, opening, budget)
 }
@@ -42,8 +72,18 @@ pub fn Searcher.extensions(self, opening: Opening) -> List<Opening> {
 
 // Returns none if the opening can be seen to have no fill.
 fn Searcher.candidates_after(self, opening: Opening) -> Candidates? {
+  claim every fill: Fill {
+    if is_in_branch(fill, @index.puzzle, opening) {
+      result is some(found) and found.allows(@index, fill)
+    }
+  }
+
   var candidates = copy try @start
   for slot, word in opening {
+    invariant every fill: Fill {
+      if is_in_branch(fill, @index.puzzle, opening) { candidates.allows(@index, fill) }
+    }
+
     if not candidates.place(@index, slot, word) { return none }
   }
 
@@ -56,15 +96,22 @@ fn complete(
   take fill: Fill,
   budget: Budget,
 ) -> Finding {
+  proved require every other: Fill {
+    if is_in_branch(other, index.puzzle, fill) { candidates.allows(index, other) }
+  }
+
+  claim misses_nothing(result, index.puzzle, old fill)
   claim Candidates.place.calls.size <= budget
   claim if result is :over_budget { Candidates.place.calls.size == budget }
 
   var placements = 0, before_each = List<Checkpoint>(), last_tried: Rank? = none
   while fill.size < index.slots.size {
     invariant Candidates.place.calls.size == placements and placements <= budget
-    invariant fill.size == old fill.size + before_each.size
+    invariant fill.size == old fill.size + before_each.size and (old fill).is_prefix_of(fill)
     invariant every slot in old fill.size..fill.size { index.has_length_of(slot, fill[slot]) }
     invariant if last_tried is some(tried) { index.has_length_of(fill.size, tried) }
+    invariant can_back_up(candidates, before_each, index, fill)
+    invariant has_passed_no_fill(index.puzzle, old fill, fill, last_tried)
 
     word = candidates.next_word(index, fill.size, last_tried) else {
       candidates.undo(before_each.pop() else return :no_fill)
