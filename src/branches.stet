@@ -1,20 +1,33 @@
 // Splits the search into branches. The split mustn't depend on the number of workers, since it
 // decides which branches run out of budget.
-import ./puzzle { Puzzle }
-import ./search { Opening, Searcher }
+import ./puzzle { Fill, Puzzle, beats }
+import ./search { Opening, Searcher, are_in_order, has_branch_for, is_in_branch }
+
+// The branches leave out no fill, and their openings are in order.
+pub spec fn is_split_of(puzzle: Puzzle, openings: [Opening]) -> Bool {
+  are_in_order(openings) and every fill: Fill {
+    if puzzle.is_fill(fill) { has_branch_for(fill, openings) }
+  }
+}
 
 // Returns the branches' openings. Each fill is in exactly one branch, and comes before all the
 // fills of later branches. There are at least `wanted`, unless the slots run out first.
 //
 // It goes a slot at a time, since the first few slots may be written in already, or have few words.
 pub fn split(puzzle: Puzzle, wanted: Int) -> List<Opening> {
+  claim is_split_of(puzzle, result)
+
   searcher = Searcher.new(puzzle)
   var openings: List<Opening> = [[]]
   for _ in puzzle.grid.slots {
+    invariant is_split_of(puzzle, openings)
+
     if openings.size >= wanted { break }
 
     var finer = List<Opening>()
     for done, opening in openings {
+      invariant is_split_of(puzzle, finer + openings[done..])
+
       has_enough = finer.size + (openings.size - done) >= wanted
       if has_enough { finer.push(opening) } else { finer.append(searcher.extensions(opening)) }
     }
@@ -23,4 +36,17 @@ pub fn split(puzzle: Puzzle, wanted: Int) -> List<Opening> {
   }
 
   openings
+}
+
+// Whatever fills two branches have, the earlier branch's comes first.
+pub proof fn earlier_branches_win(
+  openings: [Opening],
+  earlier: Size,
+  later: Size,
+  a: Fill,
+  b: Fill,
+) {
+  require are_in_order(openings), earlier < later < openings.size
+  require openings[earlier].is_prefix_of(a), openings[later].is_prefix_of(b)
+  claim beats(a, b) and not beats(b, a)
 }

@@ -108,3 +108,9 @@ pub fn Puzzle.hopeless_slot(self) -> read Slot? {
 pub spec fn beats(a: [Rank], b: [Rank]) -> Bool {
   any slot in 0..min(a.size, b.size) { a[..slot] == b[..slot] and a[slot] < b[slot] }
 }
+
+// This is the order of a dictionary, and so any two fills have a winner.
+pub proof fn beats_is_list_order(a: Fill, b: Fill) {
+  require a.size == b.size
+  claim beats(a, b) == (a < b)
+}

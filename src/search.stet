@@ -24,6 +24,16 @@ pub spec fn is_in_branch(fill: Fill, puzzle: Puzzle, opening: [Rank]) -> Bool {
   puzzle.is_fill(fill) and opening.is_prefix_of(fill)
 }
 
+pub spec fn has_branch_for(fill: Fill, openings: [Opening]) -> Bool {
+  any opening in openings { opening.is_prefix_of(fill) }
+}
+
+pub spec fn are_in_order(openings: [Opening]) -> Bool {
+  every later in 0..openings.size {
+    every earlier in 0..later { beats(openings[earlier], openings[later]) }
+  }
+}
+
 // The search hasn't missed anything: the branch has no earlier fill than the one found, and has
 // none at all if it's reported empty.
 pub spec fn misses_nothing(finding: Finding, puzzle: Puzzle, opening: [Rank]) -> Bool {
@@ -59,10 +69,32 @@ pub fn Searcher.search(self, opening: Opening, budget: Budget) -> Finding {
 // Returns the openings that are one word longer, earliest first, apart from some that have no fill.
 pub fn Searcher.extensions(self, opening: Opening) -> List<Opening> {
   require opening.size < @index.slots.size
+  claim every longer in result {
+    opening.is_prefix_of(longer) and longer.size == opening.size + 1
+  }
+
+  claim are_in_order(result)
+  claim every fill: Fill {
+    if is_in_branch(fill, @index.puzzle, opening) { has_branch_for(fill, result) }
+  }
 
   candidates = @candidates_after(opening) else return []
   var longer = List<Opening>(), last: Rank? = none
   while candidates.next_word(@index, opening.size, last) is some(word) {
+    invariant if last is some(rank) { @index.has_length_of(opening.size, rank) }
+    invariant every each in longer {
+      opening.is_prefix_of(each)
+        and each.size == opening.size + 1
+        and not is_after(each[opening.size], last)
+    }
+
+    invariant are_in_order(longer)
+    invariant every fill: Fill {
+      if is_in_branch(fill, @index.puzzle, opening) {
+        is_after(fill[opening.size], last) or has_branch_for(fill, longer)
+      }
+    }
+
     longer.push(opening + [word])
     last = word
   }
