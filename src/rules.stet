@@ -1,0 +1,59 @@
+// Joins what's proved of the split, the search and the ledger into the rules that a constructor
+// relies on. Nothing here runs.
+import ./branches { is_split_of }
+import ./ledger { Ledger, Outcome }
+import ./puzzle { Fill, Puzzle }
+import ./search { Opening, is_in_branch, misses_nothing }
+
+// What's known of an outcome: the search missed nothing, and the pool has checked its fill.
+spec fn is_true_of(outcome: Outcome?, puzzle: Puzzle, opening: Opening) -> Bool {
+  match outcome {
+    some(:filled(fill)) =>
+      is_in_branch(fill, puzzle, opening) and misses_nothing(:filled(fill), puzzle, opening)
+    some(:no_fill) => misses_nothing(:no_fill, puzzle, opening)
+    some(:over_budget) | some(:out_of_retries) | none => true
+  }
+}
+
+// The ledger could come from a run on this puzzle, with any workers, in any order, at any moment.
+spec fn is_from_run(ledger: Ledger, puzzle: Puzzle, openings: [Opening]) -> Bool {
+  is_split_of(puzzle, openings)
+    and ledger.outcomes.size == openings.size
+    and every branch, opening in openings { is_true_of(ledger.outcomes[branch], puzzle, opening) }
+}
+
+// Unless the answer is marked, no fill comes earlier, and "no fill" means that there's none.
+pub proof fn certain_answers_are_right(
+  ledger: Ledger,
+  puzzle: Puzzle,
+  openings: [Opening],
+  other: Fill,
+) {
+  require is_from_run(ledger, puzzle, openings), puzzle.is_fill(other)
+  claim if ledger.answer() is some(answer) and answer.is_certain() {
+    answer.fill is some(fill) and fill <= other
+  }
+}
+
+// Marked or not, the answer's fill is a real one.
+pub proof fn answers_are_real(ledger: Ledger, puzzle: Puzzle, openings: [Opening]) {
+  require is_from_run(ledger, puzzle, openings)
+  claim if ledger.answer() is some(answer) and answer.fill is some(fill) { puzzle.is_fill(fill) }
+}
+
+// Cancelling a beaten branch loses nothing: a real fill has been found that beats each of its own.
+pub proof fn beaten_branches_cannot_win(
+  ledger: Ledger,
+  puzzle: Puzzle,
+  openings: [Opening],
+  branch: Size,
+  lost: Fill,
+) {
+  require is_from_run(ledger, puzzle, openings), branch < openings.size
+  require is_in_branch(lost, puzzle, openings[branch])
+  claim if ledger.is_beaten(branch) {
+    any outcome in ledger.outcomes {
+      outcome is some(:filled(fill)) and puzzle.is_fill(fill) and fill < lost
+    }
+  }
+}
