@@ -70,6 +70,20 @@ fn run(options: Options) -> u8 {
       and settings.timeout == options.timeout
   }
 
+  // It prints the pool's answer, once, and exits with that answer's code.
+  claim io.write_stdout.calls.size <= 1
+  claim before io.write_stdout(printed) {
+    any pool.find_answer(searched, _, _) returned some(answer) {
+      printed == report.text(searched, answer)
+    }
+  }
+
+  claim if succeeds {
+    any pool.find_answer(_, _, _) returned some(answer) {
+      result == report.verdict(answer).exit_code
+    }
+  }
+
   puzzle = read_puzzle(options)
   openings = branches.split(puzzle, options.branches)
   settings = pool.Settings {

@@ -5,7 +5,7 @@ import tasks
 import ./ledger { Answer, Ledger, Outcome }
 import ./protocol { Job }
 import ./puzzle { Puzzle }
-import ./search { Budget, Finding, Opening }
+import ./search { Budget, Finding, Opening, is_in_branch }
 import ./worker_process { Fault, WorkerProcess }
 
 pub data Settings { workers: Int, budget: Budget, timeout: Duration, retries: Retries }
@@ -29,6 +29,13 @@ pub fn find_answer(puzzle: Puzzle, openings: [Opening], settings: Settings) -> A
     sent == protocol.line(Job { puzzle, budget: settings.budget })
   }
 
+  // No fill is recorded, and so none can cancel a branch, unless it's a real one of that branch.
+  claim before Branches.record(branch, outcome) {
+    if outcome is :filled(fill) {
+      branch < openings.size and is_in_branch(fill, puzzle, openings[branch])
+    }
+  }
+
   job_line = protocol.line(Job { puzzle, budget: settings.budget })
   work = Work { puzzle, job_line, openings, settings }
   with Branches = Ledger.new(openings.size) {
@@ -38,6 +45,10 @@ pub fn find_answer(puzzle: Puzzle, openings: [Opening], settings: Settings) -> A
 }
 
 fn Work.keep_a_worker_busy(self) {
+  claim before Branches.record(branch, outcome) {
+    last Work.see_through(_, _, seen) returned some(ended) and seen == branch and ended == outcome
+  }
+
   // This comes before taking a branch, so that asking for more workers than the machine allows
   // costs no branch its chance.
   var worker: WorkerProcess? = WorkerProcess.start(@settings.timeout) catch fault {
@@ -65,6 +76,13 @@ fn Work.see_through(self, edit worker: WorkerProcess?, branch: Size) -> Outcome?
   claim Work.attempt.calls.size <= @settings.retries + 1
   claim if result is some(:out_of_retries) { Work.attempt.calls.size == @settings.retries + 1 }
 
+  // Any other outcome is what a worker said of this branch's opening.
+  claim if result is some(outcome) and outcome is not :out_of_retries {
+    last WorkerProcess.search(_, _, opening) returned finding
+      and opening == @openings[branch]
+      and is_same(outcome, finding)
+  }
+
   var retried = 0
   loop {
     return outcome_of(@attempt(edit worker, @openings[branch])) catch fault {
@@ -82,6 +100,14 @@ fn Work.see_through(self, edit worker: WorkerProcess?, branch: Size) -> Outcome?
       if tasks.sleep(pause) is not :woke { return none }
       continue
     }
+  }
+}
+
+spec fn is_same(outcome: Outcome, finding: Finding) -> Bool {
+  match finding {
+    :filled(fill) => outcome == :filled(fill)
+    :no_fill => outcome is :no_fill
+    :over_budget => outcome is :over_budget
   }
 }
 
@@ -107,6 +133,9 @@ fn Work.attempt(self, edit worker: WorkerProcess?, opening: Opening) -> Finding 
 
 // A fill cancels other branches and may be printed, so it isn't taken on trust.
 fn Work.checked(self, opening: Opening, take finding: Finding) -> Finding {
+  claim fails == (old finding is :filled(fill) and not is_in_branch(fill, @puzzle, opening))
+  claim if succeeds { result == old finding }
+
   if finding is :filled(fill) and (@puzzle.draw(fill) is none or fill[..opening.size] != opening) {
     fail Fault.bad_reply
   }

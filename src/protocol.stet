@@ -15,3 +15,10 @@ pub Reply is Json
 pub const heartbeat_interval = 250ms
 
 pub fn line<T: Json>(message: T) -> Text { json.encode(message) + "\n" }
+
+// Each message is read as it was sent.
+pub proof fn messages_read_back(job: Job, assignment: Assignment, reply: Reply) {
+  claim json.try_decode<Job>(json.encode(job)) == job
+  claim json.try_decode<Assignment>(json.encode(assignment)) == assignment
+  claim json.try_decode<Reply>(json.encode(reply)) == reply
+}

@@ -4,7 +4,7 @@ import io
 import json
 import tasks
 import ./protocol { Assignment, Job, Reply }
-import ./search { Searcher }
+import ./search { Searcher, misses_nothing }
 
 // Returns when the input ends.
 pub fn serve() { tasks.cancel_when(answer_assignments, send_heartbeats) }
@@ -23,10 +23,23 @@ fn answer_assignments() {
   var input = io.stdin()
   job_line = input.read_line() else return
   job = cores.compute(() => Frozen.of(json.decode<Job>(job_line))) else return
+  work_on(job, edit input)
+}
+
+fn work_on(job: Job, edit input: io.Reader) {
+  // Each reply is a fresh search's finding for the latest opening, on the job's whole budget.
+  claim before send(reply) {
+    (last json.decode<Assignment>(_) returned assignment)
+      and reply is :done(finding)
+      and finding == Searcher.new(job.puzzle).search(assignment.opening, job.budget)
+      and misses_nothing(finding, job.puzzle, assignment.opening)
+  }
+
   searcher = cores.compute(() => Frozen.of(Searcher.new(job.puzzle))) else return
   while input.read_line() is some(line) {
     Assignment { opening } = json.decode<Assignment>(line)
     finding = cores.compute(() => searcher.search(opening, job.budget)) else return
+    prove finding == searcher.search(opening, job.budget)
     send(:done(finding))
   }
 }
