@@ -16,6 +16,7 @@ pub spec fn is_split_of(puzzle: Puzzle, openings: [Opening]) -> Bool {
 // It goes a slot at a time, since the first few slots may be written in already, or have few words.
 pub fn split(puzzle: Puzzle, wanted: Int) -> List<Opening> {
   claim is_split_of(puzzle, result)
+  claim terminates
 
   searcher = Searcher.new(puzzle)
   var openings: List<Opening> = [[]]

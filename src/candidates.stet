@@ -212,7 +212,7 @@ fn Candidates.set(edit self, at: Size, chunk: u64) {
 
 // Keeps only these words in one chunk of the slot's set.
 fn Candidates.keep_words(edit self, slot: Size, at: Size, kept: u64) {
-  claim @follows(old self)
+  claim @follows(old self) and @work_left() <= (old self).work_left()
   claim @starts == old @starts and slot < @starts.size and @starts[slot] + at < @chunks.size
   claim @chunks == masked(old @chunks, @starts[slot] + at, kept)
 
@@ -238,6 +238,8 @@ fn Candidates.propagate(edit self, index: WordIndex) -> Bool {
     invariant every fill: Fill {
       if (old self).allows(index, fill) { is_possible and @allows(index, fill) }
     }
+
+    decreases @work_left()
 
     @is_narrowed[slot] = false
     if not is_possible { continue }  // The queue still has to be emptied, for the next placement.
@@ -274,7 +276,7 @@ fn Candidates.propagate(edit self, index: WordIndex) -> Bool {
 // If the slot's one occupied chunk has a single word, no other slot can have that word.
 fn Candidates.reserve_last_word(edit self, index: WordIndex, slot: Size, at: Size) {
   proved require slot < index.slots.size, not index.allows_repeats
-  claim @follows(old self)
+  claim @follows(old self) and @work_left() <= (old self).work_left()
   claim every fill: Fill {
     if (old self).allows(index, fill) and bit_in(index, fill, slot) / 64 == at {
       @allows(index, fill)
@@ -307,7 +309,7 @@ fn Candidates.narrow_crossing(
   crossing: Crossing,
 ) {
   proved require slot < index.slots.size, index.slots[slot].crossings.has(crossing)
-  claim @follows(old self)
+  claim @follows(old self) and @work_left() <= (old self).work_left()
   claim every fill: Fill {
     if (old self).allows(index, fill) and occupied.has(bit_in(index, fill, slot) / 64) {
       @allows(index, fill)
@@ -334,6 +336,7 @@ fn Candidates.narrow_crossing(
   lost = @chunks[crossing.square] & ~kept
   if lost == 0 { return }
   proof narrowing_letters_keeps_fills(self, index, slot, crossing, kept)
+  prove kept <= @chunks[crossing.square]
   @set(crossing.square, kept)
 
   // Either set of letters picks out the same words, so this goes through the smaller.
@@ -341,6 +344,7 @@ fn Candidates.narrow_crossing(
   other = index.group_of(crossing.other_slot)
   start = @starts[crossing.other_slot]
   for at in 0..other.chunk_count {
+    invariant @work_left() <= (old self).work_left()
     invariant every fill: Fill {
       if (old self).allows(index, fill) and occupied.has(bit_in(index, fill, slot) / 64) {
         @allows(index, fill)
@@ -375,6 +379,7 @@ inline fn letters_in_use(
   position: Size,
   letters: u64,
 ) -> u64 {
+  claim result & letters == result
   claim every letter in 0..64 {
     if has_bit(letters, letter) and is_in_use(group, words, occupied, position, letter) {
       has_bit(result, letter)
@@ -421,7 +426,7 @@ inline fn words_with_any(group: WordGroup, at: Size, position: Size, letters: u6
 }
 
 inline fn take_first_letter(edit letters: u64) -> Letter {
-  claim has_bit(old letters, result)
+  claim has_bit(old letters, result) and letters < old letters
   claim every letter in 0..64 {
     has_bit(letters, letter) == (has_bit(old letters, letter) and letter != result)
   }

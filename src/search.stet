@@ -50,6 +50,7 @@ pub spec fn misses_nothing(finding: Finding, puzzle: Puzzle, opening: [Rank]) ->
 
 pub fn Searcher.new(puzzle: Puzzle) -> Searcher {
   claim identical(result.index.puzzle, puzzle)
+  claim terminates
 
   index = WordIndex.new(puzzle)
   Searcher { start: Candidates.new(puzzle, index), index }
@@ -58,6 +59,7 @@ pub fn Searcher.new(puzzle: Puzzle) -> Searcher {
 // Every call starts afresh, so a branch ends the same way whichever worker gets it, and whenever.
 pub fn Searcher.search(self, opening: Opening, budget: Budget) -> Finding {
   claim misses_nothing(result, @index.puzzle, opening)
+  claim terminates  // A worker that searched forever would still send its heartbeats.
   claim complete.calls.size <= 1
   claim before complete(_, _, _, allowed) { allowed == budget }
   claim if result is :over_budget { complete returned :over_budget }
@@ -94,6 +96,8 @@ pub fn Searcher.extensions(self, opening: Opening) -> List<Opening> {
         is_after(fill[opening.size], last) or has_branch_for(fill, longer)
       }
     }
+
+    decreases @index.puzzle.words.size - if last is some(rank) { rank + 1 } else { 0 }
 
     longer.push(opening + [word])
     last = word
@@ -144,6 +148,7 @@ fn complete(
     invariant if last_tried is some(tried) { index.has_length_of(fill.size, tried) }
     invariant can_back_up(candidates, before_each, index, fill)
     invariant has_passed_no_fill(index.puzzle, old fill, fill, last_tried)
+    decreases (budget - placements, before_each.size)
 
     word = candidates.next_word(index, fill.size, last_tried) else {
       candidates.undo(before_each.pop() else return :no_fill)

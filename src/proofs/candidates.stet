@@ -300,3 +300,6 @@ proof fn rewinds_one_more(chunks: [u64], trail: [Change], size: Int) {
 
   rewinds_in_stages(chunks, trail, size + 1, size)
 }
+
+// A slot is only queued when it loses a word, so each pass of `propagate` lowers this.
+spec fn Candidates.work_left(self) -> Int { @chunks.sum() + @narrowed.size }
