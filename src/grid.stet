@@ -1,4 +1,6 @@
 // The constructor's grid, and the slots that have to be filled in it.
+part proofs/grid
+
 import json { Json }
 
 pub const block: u8 = '#'
@@ -109,7 +111,20 @@ spec fn are_slots_before(end: Int, squares: [u8], width: Width, slots: [Slot]) -
     and every index in 1..slots.size { is_next_clue(slots[index - 1], slots[index]) }
 }
 
+// Slots that share a square run in different directions, so no square is in more than two.
+pub spec fn only_cross(slots: [Slot]) -> Bool {
+  opaque
+  every later, slot in slots {
+    every earlier in 0..later {
+      slots[earlier].direction != slot.direction
+        or every at in slot.squares { not slots[earlier].squares.has(at) }
+    }
+  }
+}
+
 pub fn parse(text: Str) -> Grid {
+  claim if succeeds { only_cross(result.slots) }
+
   // The slots are just the runs of two or more squares, and every blank is in one.
   claim if succeeds {
     are_slots_before(result.squares.size, result.squares, result.width, result.slots)
@@ -142,6 +157,7 @@ pub fn parse(text: Str) -> Grid {
     fail GridError.lone_square(at / width + 1, at % width + 1)
   }
 
+  proof whole_runs_only_cross(squares, width, slots)
   Grid { width, squares, slots }
 }
 

@@ -111,6 +111,15 @@ pub type WordIndex {
     every crossing in indexed.crossings { is_crossing(@puzzle, slot, crossing) }
   }
 
+  // No crossing is left out, and nor is any slot left out of its group.
+  claim every slot, indexed in @slots {
+    has_all_crossings(@puzzle, slot, indexed.crossings)
+      and every other, found in @puzzle.grid.slots {
+        found.squares.size != @puzzle.grid.slots[slot].squares.size
+          or @groups[indexed.group].slots.has(other)
+      }
+  }
+
 // These are the words of this length, best first, and `bit_of_rank` says where each of them is.
 pub spec fn lists_words(ranks: [Rank], words: [Word], length: Int, bit_of_rank: [Size]) -> Bool {
   bit_of_rank.size <= words.size
@@ -125,8 +134,18 @@ pub spec fn lists_words(ranks: [Rank], words: [Word], length: Int, bit_of_rank: 
 
 // Both slots really go through the crossing's square, at the positions that it says.
 pub spec fn is_crossing(puzzle: Puzzle, slot: Int, crossing: Crossing) -> Bool {
-  goes_through(puzzle, slot, crossing.position, crossing.square)
+  slot != crossing.other_slot
+    and goes_through(puzzle, slot, crossing.position, crossing.square)
     and goes_through(puzzle, crossing.other_slot, crossing.other_position, crossing.square)
+}
+
+// There's a crossing for each square that the slot shares with an earlier one.
+pub spec fn has_all_crossings(puzzle: Puzzle, slot: Int, crossings: [Crossing]) -> Bool {
+  puzzle.grid.slots.get(slot) is some(found) and every position, square in found.squares {
+    if any earlier in 0..slot { puzzle.grid.slots[earlier].squares.has(square) } {
+      any crossing in crossings { crossing.position == position }
+    }
+  }
 }
 
 pub spec fn goes_through(puzzle: Puzzle, slot: Int, position: Int, square: Size) -> Bool {
@@ -169,7 +188,8 @@ pub fn WordIndex.new(puzzle: Puzzle) -> WordIndex {
   for length, members in slots_by_length {
     invariant slots.size == puzzle.grid.slots.size
     invariant every slot, indexed in slots {
-      every crossing in indexed.crossings { is_crossing(puzzle, slot, crossing) }
+      has_all_crossings(puzzle, slot, indexed.crossings)
+        and every crossing in indexed.crossings { is_crossing(puzzle, slot, crossing) }
     }
 
     invariant every left: Size {
@@ -183,6 +203,9 @@ pub fn WordIndex.new(puzzle: Puzzle) -> WordIndex {
         or (groups.get(indexed.group) is some(group)
           and lists_words(group.ranks, puzzle.words, size, bit_of_rank)
           and group.knows_letters(puzzle.words, size)
+          and (every other, found in puzzle.grid.slots {
+            found.squares.size != size or group.slots.has(other)
+          })
           and every other in group.slots {
             other < slots.size
               and slots[other].group == indexed.group
@@ -232,14 +255,17 @@ pub spec fn WordIndex.has_length_of(self, slot: Int, rank: Rank) -> Bool {
 fn find_crossings(puzzle: Puzzle) -> List<List<Crossing>> {
   claim result.size == puzzle.grid.slots.size
   claim every slot, found in result {
-    every crossing in found { is_crossing(puzzle, slot, crossing) }
+    has_all_crossings(puzzle, slot, found)
+      and every crossing in found { is_crossing(puzzle, slot, crossing) }
   }
 
   var crossings = List.filled(puzzle.grid.slots.size, List<Crossing>())
   var first_through = Map<Size, (Size, Size)>()
   for index, slot in puzzle.grid.slots {
+    invariant has_crossings_before(index, 0, puzzle, crossings, first_through)
+
     for position, square in slot.squares {
-      invariant every at, first in first_through { goes_through(puzzle, first.0, first.1, at) }
+      invariant has_crossings_before(index, position, puzzle, crossings, first_through)
 
       if first_through.get(square) is some((other_slot, other_position)) {
         crossings[index].push(Crossing { square, position, other_slot, other_position })

@@ -53,3 +53,31 @@ proof fn adds_one_letter(
     ranks,
   )
 }
+
+// The crossings are right for the slots before `next_slot`, and the first few squares of that one.
+spec fn has_crossings_before(
+  next_slot: Int,
+  next_position: Int,
+  puzzle: Puzzle,
+  crossings: [List<Crossing>],
+  first_through: Map<Size, (Size, Size)>,
+) -> Bool {
+  crossings.size == puzzle.grid.slots.size
+    and (every slot, found in crossings {
+      every crossing in found { is_crossing(puzzle, slot, crossing) }
+    })
+    and (every square, first in first_through {
+      goes_through(puzzle, first.0, first.1, square)
+        and (first.0 < next_slot or (first.0 == next_slot and first.1 < next_position))
+    })
+    and every slot, found in puzzle.grid.slots {
+      every position, square in found.squares {
+        if slot < next_slot or (slot == next_slot and position < next_position) {
+          first_through.get(square) is some(first)
+            and first.0 <= slot
+            and (first.0 == slot
+              or any crossing in crossings[slot] { crossing.position == position })
+        }
+      }
+    }
+}
