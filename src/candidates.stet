@@ -1,7 +1,7 @@
 // The words that could still go in each slot. Placing a word rules out those that disagree with
 // it, then those that agreed only with them, and so on. It never rules out a word that's part of a
 // fill, so it makes the search shorter without changing which fill comes first.
-part proofs/candidates
+part proofs/candidates, proofs/settled
 
 import ./grid
 import ./puzzle { Fill, Puzzle }
@@ -17,6 +17,8 @@ pub type Candidates {
   narrowed: Deque<Size> = Deque(),  // slots that have lost words, whose crossings don't know yet
   is_narrowed: List<Bool>,
 }
+  claim @is_narrowed.size == @starts.size
+  claim every slot, is_queued in @is_narrowed { not is_queued or @narrowed.items().has(slot) }
 
 data Change { at: Size, before: u64 }
 
@@ -32,6 +34,31 @@ pub spec fn Candidates.allows(self, index: WordIndex, fill: Fill) -> Bool {
 pub spec fn Candidates.allowed_at(self, point: Checkpoint, index: WordIndex, fill: Fill) -> Bool {
   point.trail_size <= @trail.size
     and has_fill(rewound(@chunks, @trail, point.trail_size), @starts, index, fill)
+}
+
+// The first slots have only these words, and all that follows from that has been ruled out.
+pub spec fn Candidates.is_settled_on(self, index: WordIndex, placed: [Rank]) -> Bool {
+  is_settled(@chunks, @starts, index, placed)
+}
+
+// Undoing to this checkpoint would leave it settled on these words.
+pub spec fn Candidates.was_settled_on(
+  self,
+  point: Checkpoint,
+  index: WordIndex,
+  placed: [Rank],
+) -> Bool {
+  point.trail_size <= @trail.size
+    and is_settled(rewound(@chunks, @trail, point.trail_size), @starts, index, placed)
+}
+
+// Once every slot has had a word placed in it, they make a real fill.
+pub proof fn settled_words_are_a_fill(candidates: Candidates, index: WordIndex, fill: [Rank]) {
+  claim if candidates.is_settled_on(index, fill) and fill.size >= index.slots.size {
+    index.puzzle.is_fill(fill)
+  } by {
+    lone_words_are_a_fill(candidates.chunks, candidates.starts, index, fill)
+  }
 }
 
 // Each checkpoint of the earlier state still leads back to where it did.
@@ -50,6 +77,10 @@ pub fn Candidates.new(puzzle: Puzzle, index: WordIndex) -> Candidates? {
     if puzzle.is_fill(fill) { result is some(found) and found.allows(index, fill) }
   }
 
+  claim if result is some(found) and grid.only_cross(puzzle.grid.slots) {
+    found.is_settled_on(index, [])
+  }
+
   var chunks = List.filled(puzzle.grid.squares.size, word_index.all_letters), starts = List<Size>()
   for slot in 0..index.slots.size {
     invariant has_first_sets(chunks, starts, index) and starts.size == slot
@@ -66,8 +97,14 @@ pub fn Candidates.new(puzzle: Puzzle, index: WordIndex) -> Candidates? {
     first_sets_have_fill(chunks, starts, index, fill)
   }
 
+  proof first_sets_are_consistent(chunks, starts, index)
   var candidates = Candidates { chunks, starts, is_narrowed: List.filled(starts.size, false) }
-  for slot in 0..index.slots.size { candidates.note_narrowed(slot) }
+  for slot in 0..index.slots.size {
+    invariant every done in 0..slot { candidates.is_narrowed[done] }
+
+    candidates.note_narrowed(slot)
+  }
+
   if not candidates.propagate(index) { return none }
   candidates.trail.clear()
   candidates
@@ -163,8 +200,24 @@ pub fn Candidates.place(edit self, index: WordIndex, slot: Size, word: Rank) -> 
     if (old self).allows(index, fill) and fill.get(slot) == word { result and @allows(index, fill) }
   }
 
+  claim every placed: List<Rank> {
+    if result
+        and (old self).is_settled_on(index, placed)
+        and placed.size == slot
+        and index.has_length_of(slot, word) {
+      @is_settled_on(index, placed + [word])
+    }
+  }
+
   bit = index.bit_of_rank[word]
   for at in 0..index.group_of(slot).chunk_count {
+    invariant @narrows_words(old self, index)
+    invariant every other in 0..at * 64 {
+      other == bit
+        or not (old self).is_laid_out_for(index)
+        or not has_word(@chunks, @starts, index, slot, other)
+    }
+
     invariant every fill: Fill {
       if (old self).allows(index, fill) and fill.get(slot) == word { @allows(index, fill) }
     }
@@ -174,7 +227,25 @@ pub fn Candidates.place(edit self, index: WordIndex, slot: Size, word: Rank) -> 
     @keep_words(slot, at, kept)
   }
 
-  @propagate(index)
+  proof losing_words_is_consistent(@chunks, old @chunks, @starts, index)
+  proof stays_caught_up(self, old self, index, none)
+  spec before_passing_on = self
+  is_possible = @propagate(index)
+  prove every placed: List<Rank> {
+    if is_possible
+        and (old self).is_settled_on(index, placed)
+        and placed.size == slot
+        and index.has_length_of(slot, word) {
+      @is_settled_on(index, placed + [word])
+    }
+  } by {
+    prove (old self).is_caught_up(index, none)
+    prove has_shrunk(@chunks, old @chunks)
+    prove has_only(@chunks, @starts, index, slot, bit)
+    settles_one_more(@chunks, old @chunks, @starts, index, placed, word)
+  }
+
+  is_possible
 }
 
 pub fn Candidates.checkpoint(self) -> Checkpoint { Checkpoint { trail_size: @trail.size } }
@@ -204,7 +275,7 @@ fn Candidates.words_of(self, index: WordIndex, slot: Size) -> [u64] {
 
 fn Candidates.set(edit self, at: Size, chunk: u64) {
   claim at < @chunks.size and @chunks == (old @chunks).with_item_at(at, chunk)
-  claim @follows(old self)
+  claim @follows(old self) and @is_narrowed == old @is_narrowed
 
   @trail.push(Change { at, before: @chunks[at] })
   @chunks[at] = chunk
@@ -214,6 +285,10 @@ fn Candidates.set(edit self, at: Size, chunk: u64) {
 fn Candidates.keep_words(edit self, slot: Size, at: Size, kept: u64) {
   claim @follows(old self) and @work_left() <= (old self).work_left()
   claim @starts == old @starts and slot < @starts.size and @starts[slot] + at < @chunks.size
+  claim every index: WordIndex {
+    if slot < index.slots.size and at < set_size(index, slot) { @narrows_words(old self, index) }
+  }
+
   claim @chunks == masked(old @chunks, @starts[slot] + at, kept)
 
   before = @chunks[@starts[slot] + at]
@@ -233,8 +308,16 @@ fn Candidates.propagate(edit self, index: WordIndex) -> Bool {
     if (old self).allows(index, fill) { result and @allows(index, fill) }
   }
 
+  claim if result and (old self).is_caught_up(index, none) {
+    @is_settled_on(index, []) and has_shrunk(@chunks, old @chunks)
+  }
+
   var is_possible = true, occupied = List<Size>()
   while @narrowed.pop_front() is some(slot) {
+    invariant if is_possible and (old self).is_caught_up(index, none) {
+      @is_caught_up(index, none) and has_shrunk(@chunks, old @chunks)
+    }
+
     invariant every fill: Fill {
       if (old self).allows(index, fill) { is_possible and @allows(index, fill) }
     }
@@ -247,7 +330,7 @@ fn Candidates.propagate(edit self, index: WordIndex) -> Bool {
     // Most chunks are soon empty, so the rest of the work looks only at the others.
     occupied.clear()
     for at, chunk in @words_of(index, slot) {
-      invariant every done in 0..at { @chunks[@starts[slot] + done] == 0 or occupied.has(done) }
+      invariant lists_occupied(occupied, @words_of(index, slot), at)
 
       if chunk != 0 { occupied.push(at) }
     }
@@ -260,14 +343,23 @@ fn Candidates.propagate(edit self, index: WordIndex) -> Bool {
 
     is_possible = not occupied.is_empty()
     if not is_possible { continue }
+    spec before = self
+    proof lone_word_has_one_chunk(self, index, slot, occupied)
     if not index.allows_repeats and occupied is [at] { @reserve_last_word(index, slot, at) }
-    for crossing in index.slots[slot].crossings {
+    proof losing_words_is_consistent(@chunks, before.chunks, @starts, index)
+    for done, crossing in index.slots[slot].crossings {
+      invariant if before.is_caught_up(index, slot) {
+        @has_passed_on(before, index, slot, index.slots[slot].crossings[..done])
+      }
+
       invariant every fill: Fill {
         if (old self).allows(index, fill) { @allows(index, fill) }
       }
 
       @narrow_crossing(index, slot, occupied, crossing)
     }
+
+    proof finishes_slot(self, before, index, slot)
   }
 
   is_possible
@@ -275,7 +367,7 @@ fn Candidates.propagate(edit self, index: WordIndex) -> Bool {
 
 // If the slot's one occupied chunk has a single word, no other slot can have that word.
 fn Candidates.reserve_last_word(edit self, index: WordIndex, slot: Size, at: Size) {
-  proved require slot < index.slots.size, not index.allows_repeats
+  proved require slot < index.slots.size, at < set_size(index, slot), not index.allows_repeats
   claim @follows(old self) and @work_left() <= (old self).work_left()
   claim every fill: Fill {
     if (old self).allows(index, fill) and bit_in(index, fill, slot) / 64 == at {
@@ -283,9 +375,27 @@ fn Candidates.reserve_last_word(edit self, index: WordIndex, slot: Size, at: Siz
     }
   }
 
+  claim @narrows_words(old self, index)
+  claim every bit in 0..ranks_of(index, slot).size {
+    if (old self).is_laid_out_for(index)
+        and bit / 64 == at
+        and has_only(old @chunks, @starts, index, slot, bit)
+        and has_word(old @chunks, @starts, index, slot, bit) {
+      is_reserved(@chunks, @starts, index, slot, bit)
+    }
+  }
+
   chunk = @chunks[@starts[slot] + at]
+  proof only_word_is_one_bit(@chunks, @starts, index, slot, at)
   if chunk.count_ones() != 1 { return }
-  for other in index.group_of(slot).slots {
+  for done, other in index.group_of(slot).slots {
+    invariant @narrows_words(old self, index)
+    invariant every earlier in index.group_of(slot).slots[..done] {
+      earlier == slot
+        or not (old self).is_laid_out_for(index)
+        or @chunks[@starts[earlier] + at] & chunk == 0
+    }
+
     invariant every fill: Fill {
       if (old self).allows(index, fill) and bit_in(index, fill, slot) / 64 == at {
         @allows(index, fill)
@@ -316,6 +426,16 @@ fn Candidates.narrow_crossing(
     }
   }
 
+  claim @narrows(old self, index)
+  claim if is_consistent(old @chunks, @starts, index)
+      and (old self).has_words_within(index, slot, occupied) {
+    is_consistent(@chunks, @starts, index) and every bit, rank in ranks_of(index, slot) {
+      if has_only(old @chunks, @starts, index, slot, bit) {
+        is_pinned(@chunks, index, crossing, rank)
+      }
+    }
+  }
+
   words = @words_of(index, slot)
   kept = letters_in_use(
     index.group_of(slot),
@@ -333,11 +453,13 @@ fn Candidates.narrow_crossing(
     word_has_letter(self, index, fill, slot, crossing)
   }
 
+  proof kept_letters_are_the_slots(self, index, slot, occupied, crossing, kept)
   lost = @chunks[crossing.square] & ~kept
   if lost == 0 { return }
   proof narrowing_letters_keeps_fills(self, index, slot, crossing, kept)
   prove kept <= @chunks[crossing.square]
   @set(crossing.square, kept)
+  spec with_fewer_letters = self
 
   // Either set of letters picks out the same words, so this goes through the smaller.
   goes_by_kept = kept.count_ones() < lost.count_ones()
@@ -345,6 +467,11 @@ fn Candidates.narrow_crossing(
   start = @starts[crossing.other_slot]
   for at in 0..other.chunk_count {
     invariant @work_left() <= (old self).work_left()
+    invariant @narrows_words(with_fewer_letters, index)
+    invariant if is_consistent(old @chunks, @starts, index) {
+      keeps_to(kept, @chunks, @starts, index, crossing.other_slot, crossing.other_position, at)
+    }
+
     invariant every fill: Fill {
       if (old self).allows(index, fill) and occupied.has(bit_in(index, fill, slot) / 64) {
         @allows(index, fill)
@@ -367,7 +494,25 @@ fn Candidates.narrow_crossing(
     }
 
     proof masking_words_keeps_fills(self, index, crossing.other_slot, at, agreeing)
+    prove every bit, rank in other.ranks {
+      if is_consistent(old @chunks, @starts, index)
+          and bit / 64 == at
+          and has_word(old @chunks, @starts, index, crossing.other_slot, bit)
+          and has_bit(agreeing, bit % 64) {
+        has_bit(kept, letter_at(index, rank, crossing.other_position))
+      }
+    } by {
+      word_is_under_its_letter(old self, index, crossing.other_slot, bit, crossing.other_position)
+    }
+
     @keep_words(crossing.other_slot, at, agreeing)
+  }
+
+  prove if is_consistent(old @chunks, @starts, index)
+      and (old self).has_words_within(index, slot, occupied) {
+    is_consistent(@chunks, @starts, index)
+  } by {
+    losing_letters_is_consistent(@chunks, old @chunks, @starts, index, slot, crossing)
   }
 }
 
@@ -380,6 +525,7 @@ inline fn letters_in_use(
   letters: u64,
 ) -> u64 {
   claim result & letters == result
+  claim keeps_to_lone_word(result, group, words, position)
   claim every letter in 0..64 {
     if has_bit(letters, letter) and is_in_use(group, words, occupied, position, letter) {
       has_bit(result, letter)
@@ -388,6 +534,7 @@ inline fn letters_in_use(
 
   var used: u64 = 0, left = letters
   while left != 0 {
+    invariant keeps_to_lone_word(used, group, words, position)
     invariant every letter in 0..64 {
       if has_bit(letters, letter) and is_in_use(group, words, occupied, position, letter) {
         has_bit(used, letter) or has_bit(left, letter)
@@ -396,6 +543,7 @@ inline fn letters_in_use(
 
     letter = take_first_letter(edit left)
     having = group.having(position, letter)
+    proof shared_bit_is_lone_word(words, having, occupied)
     if occupied.any(at => (words[at] & having[at]) != 0) { used |= u64(1) << letter }
   }
 
