@@ -1,13 +1,15 @@
 // Splits the search into branches. The split mustn't depend on the number of workers, since it
 // decides which branches run out of budget.
 import ./puzzle { Fill, Puzzle, beats }
-import ./search { Opening, Searcher, are_in_order, has_branch_for, is_in_branch }
+import ./search { Opening, Searcher, are_in_order, has_branch_for, is_opening_of }
 
 // The branches leave out no fill, and their openings are in order.
 pub spec fn is_split_of(puzzle: Puzzle, openings: [Opening]) -> Bool {
-  are_in_order(openings) and every fill: Fill {
-    if puzzle.is_fill(fill) { has_branch_for(fill, openings) }
-  }
+  are_in_order(openings)
+    and (every opening in openings { is_opening_of(puzzle, opening) })
+    and every fill: Fill {
+      if puzzle.is_fill(fill) { has_branch_for(fill, openings) }
+    }
 }
 
 // Returns the branches' openings. Each fill is in exactly one branch, and comes before all the

@@ -147,8 +147,10 @@ pub spec fn is_after(word: Rank, other: Rank?) -> Bool {
 
 // Returns the slot's best candidate, or its next one after a word of its length.
 pub fn Candidates.next_word(self, index: WordIndex, slot: Size, after: Rank?) -> Rank? {
-  proved require if after is some(rank) { index.has_length_of(slot, rank) }
-  claim if result is some(word) { index.has_length_of(slot, word) and is_after(word, after) }
+  proved require if after is some(rank) { index.puzzle.has_length_of(slot, rank) }
+  claim if result is some(word) {
+    index.puzzle.has_length_of(slot, word) and is_after(word, after)
+  }
 
   // It skips no word that a fill has there.
   claim every fill: Fill {
@@ -204,7 +206,7 @@ pub fn Candidates.place(edit self, index: WordIndex, slot: Size, word: Rank) -> 
     if result
         and (old self).is_settled_on(index, placed)
         and placed.size == slot
-        and index.has_length_of(slot, word) {
+        and index.puzzle.has_length_of(slot, word) {
       @is_settled_on(index, placed + [word])
     }
   }
@@ -235,7 +237,7 @@ pub fn Candidates.place(edit self, index: WordIndex, slot: Size, word: Rank) -> 
     if is_possible
         and (old self).is_settled_on(index, placed)
         and placed.size == slot
-        and index.has_length_of(slot, word) {
+        and index.puzzle.has_length_of(slot, word) {
       @is_settled_on(index, placed + [word])
     }
   } by {

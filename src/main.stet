@@ -47,6 +47,12 @@ fn read_text(file: Path) -> Text {
 }
 
 fn read_puzzle(options: Options) -> Puzzle {
+  claim if succeeds {
+    grid.only_cross(result.grid.slots) and result.words.all_distinct(word => word)
+  }
+
+  claim if succeeds { result.allows_repeats == options.allow_repeats }
+
   grid_text = read_text(options.grid.path())
   words_text = read_text(options.words.path())
   Puzzle {

@@ -27,6 +27,12 @@ pub spec fn Puzzle.can_hold(self, slot: Int, rank: Rank) -> Bool {
     }
 }
 
+pub spec fn Puzzle.has_length_of(self, slot: Int, rank: Rank) -> Bool {
+  @grid.slots.get(slot) is some(found)
+    and @words.get(rank) is some(word)
+    and word.size == found.squares.size
+}
+
 // The two words have the same letter wherever their slots cross.
 pub spec fn Puzzle.agree(self, slot: Int, rank: Rank, other: Int, other_rank: Rank) -> Bool {
   require @can_hold(slot, rank), @can_hold(other, other_rank)

@@ -1,9 +1,30 @@
 // Joins what's proved of the split, the search and the ledger into the rules that a constructor
 // relies on. Nothing here runs.
 import ./branches { is_split_of }
+import ./grid
 import ./ledger { Ledger, Outcome }
 import ./puzzle { Fill, Puzzle }
-import ./search { Opening, is_in_branch, misses_nothing }
+import ./search { Budget, Opening, Searcher, is_in_branch, misses_nothing }
+
+// A search that stays within its budget finds its branch's earliest fill, or that it has none. So
+// the pool's check never refuses a sound worker's fill. `grid.parse` gives only such grids.
+pub proof fn searches_find_the_earliest(
+  puzzle: Puzzle,
+  openings: [Opening],
+  branch: Size,
+  budget: Budget,
+  other: Fill,
+) {
+  require grid.only_cross(puzzle.grid.slots), is_split_of(puzzle, openings), branch < openings.size
+  claim if Searcher.new(puzzle).search(openings[branch], budget) returns finding {
+    match finding {
+      :filled(fill) => is_in_branch(fill, puzzle, openings[branch])
+        and (not is_in_branch(other, puzzle, openings[branch]) or fill <= other)
+      :no_fill => not is_in_branch(other, puzzle, openings[branch])
+      :over_budget => true
+    }
+  }
+}
 
 // What's known of an outcome: the search missed nothing, and the pool has checked its fill.
 spec fn is_true_of(outcome: Outcome?, puzzle: Puzzle, opening: Opening) -> Bool {

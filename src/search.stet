@@ -2,7 +2,8 @@
 // best first, so the first fill that it reaches is the branch's earliest.
 part proofs/search
 
-import ./candidates { Candidates, Checkpoint, is_after }
+import ./candidates { Candidates, Checkpoint, is_after, settled_words_are_a_fill }
+import ./grid
 import ./puzzle { Fill, Puzzle, beats }
 import ./word_index { WordIndex }
 import ./word_list { Rank }
@@ -19,6 +20,14 @@ pub type Searcher { pub readonly index: WordIndex, start: Candidates? }
   claim every fill: Fill {
     if @index.puzzle.is_fill(fill) { @start is some(found) and found.allows(@index, fill) }
   }
+  claim if @start is some(found) and grid.only_cross(@index.puzzle.grid.slots) {
+    found.is_settled_on(@index, [])
+  }
+
+// Each word is as long as its slot.
+pub spec fn is_opening_of(puzzle: Puzzle, opening: [Rank]) -> Bool {
+  every slot, rank in opening { puzzle.has_length_of(slot, rank) }
+}
 
 pub spec fn is_in_branch(fill: Fill, puzzle: Puzzle, opening: [Rank]) -> Bool {
   puzzle.is_fill(fill) and opening.is_prefix_of(fill)
@@ -32,6 +41,12 @@ pub spec fn are_in_order(openings: [Opening]) -> Bool {
   every later in 0..openings.size {
     every earlier in 0..later { beats(openings[earlier], openings[later]) }
   }
+}
+
+pub spec fn is_one_word_longer(longer: [Rank], opening: [Rank], puzzle: Puzzle) -> Bool {
+  longer.size == opening.size + 1
+    and opening.is_prefix_of(longer)
+    and puzzle.has_length_of(opening.size, longer[opening.size])
 }
 
 // The search hasn't missed anything: the branch has no earlier fill than the one found, and has
@@ -59,6 +74,12 @@ pub fn Searcher.new(puzzle: Puzzle) -> Searcher {
 // Every call starts afresh, so a branch ends the same way whichever worker gets it, and whenever.
 pub fn Searcher.search(self, opening: Opening, budget: Budget) -> Finding {
   claim misses_nothing(result, @index.puzzle, opening)
+  claim if result is :filled(fill)
+      and grid.only_cross(@index.puzzle.grid.slots)
+      and is_opening_of(@index.puzzle, opening) {
+    is_in_branch(fill, @index.puzzle, opening)
+  }
+
   claim terminates  // A worker that searched forever would still send its heartbeats.
   claim complete.calls.size <= 1
   claim before complete(_, _, _, allowed) { allowed == budget }
@@ -71,10 +92,7 @@ pub fn Searcher.search(self, opening: Opening, budget: Budget) -> Finding {
 // Returns the openings that are one word longer, earliest first, apart from some that have no fill.
 pub fn Searcher.extensions(self, opening: Opening) -> List<Opening> {
   require opening.size < @index.slots.size
-  claim every longer in result {
-    opening.is_prefix_of(longer) and longer.size == opening.size + 1
-  }
-
+  claim every longer in result { is_one_word_longer(longer, opening, @index.puzzle) }
   claim are_in_order(result)
   claim every fill: Fill {
     if is_in_branch(fill, @index.puzzle, opening) { has_branch_for(fill, result) }
@@ -83,11 +101,9 @@ pub fn Searcher.extensions(self, opening: Opening) -> List<Opening> {
   candidates = @candidates_after(opening) else return []
   var longer = List<Opening>(), last: Rank? = none
   while candidates.next_word(@index, opening.size, last) is some(word) {
-    invariant if last is some(rank) { @index.has_length_of(opening.size, rank) }
+    invariant if last is some(rank) { @index.puzzle.has_length_of(opening.size, rank) }
     invariant every each in longer {
-      opening.is_prefix_of(each)
-        and each.size == opening.size + 1
-        and not is_after(each[opening.size], last)
+      is_one_word_longer(each, opening, @index.puzzle) and not is_after(each[opening.size], last)
     }
 
     invariant are_in_order(longer)
@@ -114,8 +130,19 @@ fn Searcher.candidates_after(self, opening: Opening) -> Candidates? {
     }
   }
 
+  claim if result is some(found)
+      and grid.only_cross(@index.puzzle.grid.slots)
+      and is_opening_of(@index.puzzle, opening) {
+    found.is_settled_on(@index, opening)
+  }
+
   var candidates = copy try @start
   for slot, word in opening {
+    invariant if grid.only_cross(@index.puzzle.grid.slots)
+        and is_opening_of(@index.puzzle, opening) {
+      candidates.is_settled_on(@index, opening[..slot])
+    }
+
     invariant every fill: Fill {
       if is_in_branch(fill, @index.puzzle, opening) { candidates.allows(@index, fill) }
     }
@@ -137,6 +164,10 @@ fn complete(
   }
 
   claim misses_nothing(result, index.puzzle, old fill)
+  claim if result is :filled(found) and (old candidates).is_settled_on(index, old fill) {
+    is_in_branch(found, index.puzzle, old fill)
+  }
+
   claim Candidates.place.calls.size <= budget
   claim if result is :over_budget { Candidates.place.calls.size == budget }
 
@@ -144,9 +175,16 @@ fn complete(
   while fill.size < index.slots.size {
     invariant Candidates.place.calls.size == placements and placements <= budget
     invariant fill.size == old fill.size + before_each.size and (old fill).is_prefix_of(fill)
-    invariant every slot in old fill.size..fill.size { index.has_length_of(slot, fill[slot]) }
-    invariant if last_tried is some(tried) { index.has_length_of(fill.size, tried) }
+    invariant every slot in old fill.size..fill.size {
+      index.puzzle.has_length_of(slot, fill[slot])
+    }
+
+    invariant if last_tried is some(tried) { index.puzzle.has_length_of(fill.size, tried) }
     invariant can_back_up(candidates, before_each, index, fill)
+    invariant if (old candidates).is_settled_on(index, old fill) {
+      stays_settled(candidates, before_each, index, fill)
+    }
+
     invariant has_passed_no_fill(index.puzzle, old fill, fill, last_tried)
     decreases (budget - placements, before_each.size)
 
@@ -169,5 +207,6 @@ fn complete(
     }
   }
 
+  proof settled_words_are_a_fill(candidates, index, fill)
   :filled(fill)
 }

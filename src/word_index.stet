@@ -245,12 +245,6 @@ pub fn WordIndex.new(puzzle: Puzzle) -> WordIndex {
 
 pub fn WordIndex.group_of(self, slot: Size) -> read WordGroup { @groups[@slots[slot].group] }
 
-pub spec fn WordIndex.has_length_of(self, slot: Int, rank: Rank) -> Bool {
-  @puzzle.grid.slots.get(slot) is some(found)
-    and @puzzle.words.get(rank) is some(word)
-    and word.size == found.squares.size
-}
-
 // Returns each slot's crossings.
 fn find_crossings(puzzle: Puzzle) -> List<List<Crossing>> {
   claim result.size == puzzle.grid.slots.size

@@ -40,3 +40,17 @@ spec fn has_passed_no_fill(
     }
   }
 }
+
+// The candidates are settled on the words placed so far, and each checkpoint on those before it.
+spec fn stays_settled(
+  candidates: Candidates,
+  points: [Checkpoint],
+  index: WordIndex,
+  placed: [Rank],
+) -> Bool {
+  points.size <= placed.size
+    and candidates.is_settled_on(index, placed)
+    and every depth, point in points {
+      candidates.was_settled_on(point, index, placed[..placed.size - points.size + depth])
+    }
+}

@@ -89,7 +89,7 @@ spec fn is_settled(chunks: [u64], starts: [Size], index: WordIndex, placed: [Ran
   is_consistent(chunks, starts, index)
     and (every slot in 0..index.slots.size { is_passed_on(chunks, starts, index, slot) })
     and every slot, rank in placed {
-      index.has_length_of(slot, rank)
+      index.puzzle.has_length_of(slot, rank)
         and has_only(chunks, starts, index, slot, index.bit_of_rank[rank])
     }
 }
@@ -420,7 +420,7 @@ proof fn settles_one_more(
   require is_settled(earlier, starts, index, placed),
     is_settled(chunks, starts, index, []),
     has_shrunk(chunks, earlier)
-  require index.has_length_of(placed.size, word),
+  require index.puzzle.has_length_of(placed.size, word),
     has_only(chunks, starts, index, placed.size, index.bit_of_rank[word])
   claim is_settled(chunks, starts, index, placed + [word])
 }
