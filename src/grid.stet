@@ -123,6 +123,14 @@ pub spec fn only_cross(slots: [Slot]) -> Bool {
 }
 
 pub fn parse(text: Str) -> Grid {
+  // The squares are the text's, row by row.
+  claim if succeeds {
+    result.squares == text.lines().flat_map(line => line.trim_end().upper_ascii().bytes)
+      and every line in text.lines() {
+        line.trim_end().is_empty() or line.trim_end().size == result.width
+      }
+  }
+
   claim if succeeds { only_cross(result.slots) }
 
   // The slots are just the runs of two or more squares, and every blank is in one.
@@ -138,6 +146,10 @@ pub fn parse(text: Str) -> Grid {
 
   var width = 0, squares = List<u8>()
   for index, line in text.lines() {
+    invariant every earlier in text.lines()[..index] {
+      earlier.trim_end().is_empty() or (earlier.trim_end().size == width and not squares.is_empty())
+    }
+
     row = line.trim_end().upper_ascii()
     if row.is_empty() { continue }
     if row.bytes.find_where(byte => not (byte == block or byte == blank or is_letter(byte)))
