@@ -44,6 +44,30 @@ pub fn with_parts(parts: [Part], scene: fn()) {
   })
 }
 
+// Runs a scene with the grid `..`, and workers that read a little at a time and then find word 0.
+pub fn with_slow_reader(scene: fn()) {
+  scenarios.run(command.main, autostart: false, other_programs: _ => read_slowly(), () => {
+    write_file("grid", "..")
+    scene()
+  })
+}
+
+fn read_slowly() -> u8 {
+  tasks.cancel_when(() => {
+    var lines = 0
+    while lines < 2 and io.read_stdin_chunk() is some(chunk) {
+      lines += chunk.count(byte => byte == '\n')
+      _ = tasks.sleep(10us * chunk.size)
+    }
+
+    worker.send(:done(:filled([0])))
+  }, worker.send_heartbeats) catch _ {
+    return 1
+  }
+
+  0
+}
+
 fn act(parts: [Part]) -> u8 {
   answer_assignments(parts) catch _ { return 1 }
   0

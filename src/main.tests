@@ -71,6 +71,14 @@ test "given letters are kept when their word is far down the list" with scenario
   })
 }
 
+test "a fill of hundreds of slots gets back from its worker" with scenarios {
+  words = List.filled_by(200, n => n.zero_pad(3))
+  with_files(List.filled(200, "...").join("#"), words.join(" "), () => {
+    result = run_command("grid words --branches 1")
+    expect result.exit_code == 0 and result.stdout.lines()[0] == words.join("#")
+  })
+}
+
 test "a byte-order mark is skipped" with scenarios {
   with_files("\u{feff}..", "\u{feff}at", () => { expect run_command("grid words").exit_code == 0 })
 }

@@ -1,8 +1,11 @@
 // The real command, with workers that are slow or fail.
+import cores
 import exec
 import unix
-import server/scenarios { CommandResult, process_with_pid, run_command, start_command, wait }
-import ./actors { AttemptLog, Ending, Mishap, Part, Stage, with_parts }
+import server/scenarios {
+  CommandResult, process_with_pid, run_command, start_command, wait, write_file,
+}
+import ./actors { AttemptLog, Ending, Mishap, Part, Stage, with_parts, with_slow_reader }
 
 with Stage = AttemptLog.new()
 
@@ -26,6 +29,12 @@ test "as many branches run at once as there are workers" with scenarios {
     expect result == CommandResult { exit_code: 1, stdout: "There is no fill.\n" }
     expect 5s * rounds <= time < 5s * rounds + 1s
     expect Exec.calls.size == min(workers, 6)
+  })
+}
+
+test "by default there's a worker for each CPU" with scenarios {
+  with_parts(List.filled(cores.count() + 1, Part { ending: :no_fill, time: 5s }), () => {
+    expect run_command("grid words").exit_code == 1 and Exec.calls.size == cores.count()
   })
 }
 
@@ -87,6 +96,59 @@ test "a worker that never reads its job is timed out" with scenarios {
     expect result.stderr == "gridfill: branch 1: a worker went silent, retrying in 100ms\n"
     expect result.stdout == printed(0, earliest) and 3s <= time < 4s
   })
+}
+
+// A list whose job is several times what a pipe holds. Only its first word fits the grid.
+fn write_long_list() {
+  write_file("words", "00\n" + List.filled_by(500, n => n.zero_pad(1000)).join("\n"))
+}
+
+test "a worker that never reads a long job is timed out, though it ignores SIGTERM" with scenarios {
+  with_parts([Part { ending: :filled }], () => {
+    write_long_list()
+    Exec.register_once("/proc/self/exe", exec.Script {
+      steps: [:sleep(1000h)],
+      ignores_signals: true,
+    })
+
+    (result, time) = timed_run("--timeout 3s")
+    expect result.stderr == "gridfill: branch 1: a worker went silent, retrying in 100ms\n"
+    expect result.stdout == printed(0, earliest) and 3s <= time < 4s
+  })
+}
+
+test "a worker that takes longer than the timeout to read its job is left to finish"
+    with scenarios {
+  with_slow_reader(() => {
+    write_long_list()
+    (result, time) = timed_run("--timeout 1s")
+    expect result == CommandResult { stdout: printed(0, earliest) } and time > 2s
+  })
+}
+
+test "a replacement is timed out as soon as the first worker was" with scenarios {
+  with_parts([Part { ending: :filled, mishaps: [:freeze, :freeze] }], () => {
+    (result, time) = timed_run("--timeout 3s")
+    expect result.stdout == printed(0, earliest) and 6s <= time < 7s
+  })
+}
+
+test "a replacement that can't be started counts as a failed attempt" with scenarios {
+  with_parts(
+    [Part { ending: :filled, time: 1s, mishaps: [:crash] }, Part { ending: :filled }],
+    () => {
+      (retries, expected) = each(
+        (1, printed(1, "Possibly not the earliest fill: 1 earlier branch ran out of retries.")),
+        (2, printed(0, earliest)),
+      )
+
+      process = start_command("grid words -j 1 --retries {retries}")
+      wait(500ms)
+      Exec.register_once("/proc/self/exe", exec.Script { runnable: false })
+      _ = process.wait_for_exit(1m)
+      expect process.stdout() == expected and process.stderr().contains("couldn't be started")
+    },
+  )
 }
 
 test "a branch whose worker fails is retried, and the answer shows no sign of it" with scenarios {
@@ -187,6 +249,8 @@ test "whatever the workers do, the answer is the model's" (script: Script, worke
     for branch in 0..=(winner else parts.size - 1) {
       expect Stage.attempts_at(branch).size == min(parts[branch].mishaps.size + 1, 2)
     }
+
+    expect every branch in 0..parts.size { not is_being_searched(branch) }
   })
 }
 

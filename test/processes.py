@@ -87,6 +87,13 @@ def test_any_number_of_workers_agree():
         assert finish(start(*PLANTED, "-j", workers)) == (3, answer, "")
 
 
+def test_no_worker_outlives_an_answer():
+    command = start(*PLANTED, "-j", "2")
+    workers = workers_of(command, 2)
+    assert finish(command) == (3, answer, "")
+    assert not any(os.path.exists(f"/proc/{pid}") for pid in workers)
+
+
 def test_killed_and_frozen_workers_are_replaced():
     command = start(*PLANTED, "-j", "2", "--timeout", "2s")
     killed, frozen = workers_of(command, 2)
