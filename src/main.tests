@@ -96,6 +96,28 @@ test "bad input is refused, with its place" with scenarios {
   })
 }
 
+test "a grid that can't be filled is refused, with the reason" with scenarios {
+  (rows, reason) = each(
+    ("#", "the grid has no slots"),
+    (".. ...", "line 2: this row isn't as long as the first"),
+    ("..## ###.", "row 2, column 4: no slot goes through this square"),
+  )
+
+  with_files(rows, "at", () => {
+    expect run_command("grid words") == refusal("grid: {reason}")
+  })
+}
+
+test "the defaults are the ones in README.md" with scenarios {
+  (option, default) =
+    each(("--budget", "100000"), ("--branches", "64"), ("--timeout", "10s"), ("--retries", "3"))
+  with_files("..", "at", () => {
+    expect run_command("--help").stdout.lines().any(line => {
+      line.trim().starts_with(option) and line.ends_with("({default} by default)")
+    })
+  })
+}
+
 test "bad options are refused" with scenarios {
   with_files("..", "at", () => {
     option =

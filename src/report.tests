@@ -18,3 +18,9 @@ test "a slot that no word fits is named" {
   expect text(puzzle_of(".. #X", "at"), answer)
     == "There is no fill: no word in the list fits 2-Down.\n"
 }
+
+test "a slot isn't blamed while there may be a fill" {
+  answer = Answer { fill: none, over_budget: 0, out_of_retries: 1 }
+  expect text(puzzle_of(".. #X", "at"), answer)
+    == "No fill was found, but there may be one: 1 branch ran out of retries.\n"
+}
