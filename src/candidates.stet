@@ -83,12 +83,8 @@ pub fn Candidates.new(puzzle: Puzzle, index: WordIndex) -> Candidates? {
 
   var chunks = List.filled(puzzle.grid.squares.size, word_index.all_letters), starts = List<Size>()
   for slot in 0..index.slots.size {
-    invariant has_first_sets(chunks, starts, index) and starts.size == slot
-
-    spec (chunks_before, starts_before) = (chunks, starts)
     starts.push(chunks.size)
     chunks.append(words_that_fit(puzzle, index, slot))
-    proof adds_first_set(chunks_before, starts_before, index, chunks[chunks_before.size..])
   }
 
   prove every fill: Fill {
@@ -99,12 +95,7 @@ pub fn Candidates.new(puzzle: Puzzle, index: WordIndex) -> Candidates? {
 
   proof first_sets_are_consistent(chunks, starts, index)
   var candidates = Candidates { chunks, starts, is_narrowed: List.filled(starts.size, false) }
-  for slot in 0..index.slots.size {
-    invariant every done in 0..slot { candidates.is_narrowed[done] }
-
-    candidates.note_narrowed(slot)
-  }
-
+  for slot in 0..index.slots.size { candidates.note_narrowed(slot) }
   if not candidates.propagate(index) { return none }
   candidates.trail.clear()
   candidates
@@ -168,8 +159,6 @@ pub fn Candidates.next_word(self, index: WordIndex, slot: Size, after: Rank?) ->
         and has_member(words, 0, bit)
         and index.group_of(slot).ranks.get(bit) == needed
     }
-  } by {
-    word_is_in_set(self, index, fill, slot)
   }
 
   var wanted = u64.max_value() <<% (first_bit % 64)
@@ -391,17 +380,10 @@ fn Candidates.reserve_last_word(edit self, index: WordIndex, slot: Size, at: Siz
   proof only_word_is_one_bit(@chunks, @starts, index, slot, at)
   if chunk.count_ones() != 1 { return }
   for done, other in index.group_of(slot).slots {
-    invariant @narrows_words(old self, index)
     invariant every earlier in index.group_of(slot).slots[..done] {
       earlier == slot
         or not (old self).is_laid_out_for(index)
         or @chunks[@starts[earlier] + at] & chunk == 0
-    }
-
-    invariant every fill: Fill {
-      if (old self).allows(index, fill) and bit_in(index, fill, slot) / 64 == at {
-        @allows(index, fill)
-      }
     }
 
     if other == slot { continue }
@@ -536,6 +518,9 @@ inline fn letters_in_use(
 
   var used: u64 = 0, left = letters
   while left != 0 {
+    // Saying this saves a long search.
+    invariant used & letters == used and left & letters == left
+
     invariant keeps_to_lone_word(used, group, words, position)
     invariant every letter in 0..64 {
       if has_bit(letters, letter) and is_in_use(group, words, occupied, position, letter) {

@@ -101,12 +101,10 @@ pub fn Searcher.extensions(self, opening: Opening) -> List<Opening> {
   candidates = @candidates_after(opening) else return []
   var longer = List<Opening>(), last: Rank? = none
   while candidates.next_word(@index, opening.size, last) is some(word) {
-    invariant if last is some(rank) { @index.puzzle.has_length_of(opening.size, rank) }
     invariant every each in longer {
       is_one_word_longer(each, opening, @index.puzzle) and not is_after(each[opening.size], last)
     }
 
-    invariant are_in_order(longer)
     invariant every fill: Fill {
       if is_in_branch(fill, @index.puzzle, opening) {
         is_after(fill[opening.size], last) or has_branch_for(fill, longer)
@@ -138,11 +136,6 @@ fn Searcher.candidates_after(self, opening: Opening) -> Candidates? {
 
   var candidates = copy try @start
   for slot, word in opening {
-    invariant if grid.only_cross(@index.puzzle.grid.slots)
-        and is_opening_of(@index.puzzle, opening) {
-      candidates.is_settled_on(@index, opening[..slot])
-    }
-
     invariant every fill: Fill {
       if is_in_branch(fill, @index.puzzle, opening) { candidates.allows(@index, fill) }
     }

@@ -56,8 +56,6 @@ fn WordGroup.new(
   chunk_count = ranks.size.ceil_div(64)
   var sets = List<u64>.filled(length * letter_count * chunk_count, 0)
   for bit, rank in ranks {
-    invariant has_letters_before(bit, 0, sets, words, length, ranks)
-
     for position, byte in words[rank].bytes {
       invariant has_letters_before(bit, position, sets, words, length, ranks)
 

@@ -79,12 +79,6 @@ spec fn has_first_sets(chunks: [u64], starts: [Size], index: WordIndex) -> Bool 
     }
 }
 
-proof fn adds_first_set(chunks: [u64], starts: [Size], index: WordIndex, set: [u64]) {
-  require chunks.size <= 1 << 56
-  require has_first_sets(chunks, starts, index), is_first_set(set, index, starts.size)
-  claim has_first_sets(chunks + set, starts + [chunks.size], index)
-}
-
 // A fill's word has a bit in its slot's group.
 proof fn word_is_in_group(index: WordIndex, fill: Fill, slot: Int) {
   require index.puzzle.is_fill(fill), 0 <= slot < index.slots.size
@@ -128,8 +122,6 @@ proof fn word_is_in_set(candidates: Candidates, index: WordIndex, fill: Fill, sl
   claim index.groups[index.slots[slot].group].ranks.get(bit) == fill[slot]
   claim 0 <= bit / 64 < set_size(index, slot)
   claim has_member(candidates.chunks, candidates.starts[slot], bit)
-
-  word_is_in_group(index, fill, slot)
 }
 
 // The index has a slot's word under the letter that it has at this position, and no other.
@@ -159,8 +151,6 @@ proof fn word_has_letter(
   claim is_under(index, fill, slot, crossing.position, letter)
   claim is_under(index, fill, crossing.other_slot, crossing.other_position, letter)
 
-  word_is_in_group(index, fill, slot)
-  word_is_in_group(index, fill, crossing.other_slot)
   letters_agree(
     index, fill, crossing.square, slot, crossing.position, crossing.other_slot,
     crossing.other_position,
@@ -185,12 +175,6 @@ proof fn masking_words_keeps_fills(
         and (bit / 64 != at or has_bit(kept, bit % 64)) {
       has_fill(masked(chunks, starts[slot] + at, kept), starts, index, fill)
     }
-  } by {
-    prove every other in 0..starts.size {
-      has_member(masked(chunks, starts[slot] + at, kept), starts[other], bit_in(index, fill, other))
-    } by {
-      word_is_in_set(candidates, index, fill, other)
-    }
   }
 }
 
@@ -209,16 +193,6 @@ proof fn narrowing_letters_keeps_fills(
     if candidates.allows(index, fill)
         and has_bit(kept, letter_in(index, fill, slot, crossing.position)) {
       has_fill(chunks.with_item_at(crossing.square, kept), starts, index, fill)
-    }
-  } by {
-    prove every other, indexed in index.slots {
-      every each in indexed.crossings {
-        if each.square == crossing.square {
-          has_bit(kept, letter_in(index, fill, other, each.position))
-        }
-      }
-    } by {
-      letters_agree(index, fill, crossing.square, slot, crossing.position, other, each.position)
     }
   }
 }
@@ -240,9 +214,7 @@ proof fn last_word_is_not_elsewhere(
       at < set_size(index, other) and (bit / 64 != at or has_bit(~chunk, bit % 64))
     }
   } by {
-    word_is_in_set(candidates, index, fill, slot)
     word_is_in_set(candidates, index, fill, other)
-    prove fill[slot] != fill[other]
     one_bit_only(chunk, bit_in(index, fill, slot) % 64, bit_in(index, fill, other) % 64)
   }
 }
@@ -297,8 +269,6 @@ proof fn rewinds_in_stages(chunks: [u64], trail: [Change], middle: Int, size: In
 proof fn rewinds_one_more(chunks: [u64], trail: [Change], size: Int) {
   require 0 <= size < trail.size
   claim rewound(chunks, trail, size) == undone(rewound(chunks, trail, size + 1), trail[size])
-
-  rewinds_in_stages(chunks, trail, size + 1, size)
 }
 
 // A slot is only queued when it loses a word, so each pass of `propagate` lowers this.

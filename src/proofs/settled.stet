@@ -297,8 +297,6 @@ proof fn only_word_is_one_bit(chunks: [u64], starts: [Size], index: WordIndex, s
 proof fn lone_bit_counts_once(chunk: u64, bit: Int) {
   require 0 <= bit < 64, every each in 0..64 { has_bit(chunk, each) == (each == bit) }
   claim chunk.count_ones() == 1
-
-  prove chunk == u64(1) <<% bit by bits
 }
 
 spec fn is_within(words: [u64], bit: Int) -> Bool {
@@ -327,9 +325,6 @@ proof fn shared_bit_is_lone_word(words: [u64], others: [u64], occupied: [Size]) 
         has_member(others, 0, bit)
       }
     }
-  } by {
-    spec shared = at * 64 + (words[at] & others[at]).trailing_zeros()
-    prove has_member(words, 0, shared) and has_member(others, 0, shared)
   }
 }
 
@@ -386,15 +381,6 @@ proof fn kept_letters_are_the_slots(
   claim if is_consistent(chunks, starts, index)
       and candidates.has_words_within(index, slot, occupied) {
     keeps_to(kept, chunks, starts, index, slot, crossing.position, set_size(index, slot))
-  } by {
-    prove every bit, rank in ranks_of(index, slot) {
-      if has_word(chunks, starts, index, slot, bit) {
-        has_bit(kept, letter_at(index, rank, crossing.position))
-      }
-    } by {
-      word_is_under_its_letter(candidates, index, slot, bit, crossing.position)
-      prove has_member(words, 0, bit)
-    }
   }
 
   claim every bit, rank in ranks_of(index, slot) {
@@ -403,9 +389,6 @@ proof fn kept_letters_are_the_slots(
         if has_bit(kept, letter) { letter == letter_at(index, rank, crossing.position) }
       }
     }
-  } by {
-    word_is_under_its_letter(candidates, index, slot, bit, crossing.position)
-    prove is_within(words, bit)
   }
 }
 
@@ -451,12 +434,7 @@ proof fn finishes_slot(now: Candidates, before: Candidates, index: WordIndex, sl
     now.is_caught_up(index, none)
   } by {
     stays_caught_up(now, before, index, slot)
-    prove if not now.is_narrowed[slot] { is_passed_on(now.chunks, now.starts, index, slot) } by {
-      prove every bit in 0..set_size(index, slot) * 64 {
-        has_word(now.chunks, now.starts, index, slot, bit)
-          == has_word(before.chunks, now.starts, index, slot, bit)
-      }
-    }
+    prove if not now.is_narrowed[slot] { is_passed_on(now.chunks, now.starts, index, slot) }
   }
 }
 
@@ -501,7 +479,5 @@ proof fn lone_word_has_one_chunk(
         at * 64 + chunks[starts[slot] + at].trailing_zeros(),
       )
     }
-
-    prove occupied[0] == occupied[occupied.size - 1]
   }
 }
