@@ -77,6 +77,7 @@ fn run(options: Options) -> u8 {
   }
 
   // It prints the pool's answer, once, and exits with that answer's code.
+  claim never uses Stdout except [io.write_stdout]
   claim io.write_stdout.calls.size <= 1
   claim before io.write_stdout(printed) {
     any pool.find_answer(searched, _, _) returned some(answer) {
