@@ -18,11 +18,20 @@ pub data Part { ending: Ending, time: Duration = 0s, mishaps: List<Mishap> = [] 
 
 pub data Attempt { branch: Size, pid: Int, began: MonotonicTime, has_replied: Bool = false }
 
-pub type AttemptLog { attempts: List<Attempt> = [] }
+// How a worker fails if the machine has no thread or no memory to spare for it.
+pub type Dud = dies_at_once | dies_on_its_job | hangs
 
-pub shared port Stage = AttemptLog { begin, note_reply, attempts_at }
+// A machine with room for only a few workers. All those that are started after them are duds.
+pub data Machine { room: Size, dud: Dud }
+
+pub type AttemptLog { attempts: List<Attempt> = [], workers: Size = 0 }
+
+pub shared port Stage = AttemptLog { enter, begin, note_reply, attempts_at }
 
 pub fn AttemptLog.new() -> AttemptLog { AttemptLog {} }
+
+// Returns how many workers were started before this one.
+pub fn AttemptLog.enter(edit self) -> Size { replace(edit @workers, @workers + 1) }
 
 pub fn AttemptLog.begin(edit self, take attempt: Attempt) -> Size {
   @attempts.push(attempt)
@@ -36,8 +45,10 @@ pub fn AttemptLog.attempts_at(self, branch: Size) -> List<Attempt> {
 }
 
 // Runs a scene in which `grid words` has a branch for each part. Branch n's fill is the word "0n".
-pub fn with_parts(parts: [Part], scene: fn()) {
-  scenarios.run(command.main, autostart: false, other_programs: _ => act(parts), () => {
+pub fn with_parts(parts: [Part], scene: fn()) { with_parts_on(none, parts, scene) }
+
+pub fn with_parts_on(machine: Machine?, parts: [Part], scene: fn()) {
+  scenarios.run(command.main, autostart: false, other_programs: _ => act(machine, parts), () => {
     write_file("grid", "..")
     write_file("words", List.filled_by(parts.size, branch => branch.zero_pad(2)).join("\n"))
     scene()
@@ -68,9 +79,21 @@ fn read_slowly() -> u8 {
   0
 }
 
-fn act(parts: [Part]) -> u8 {
+fn act(machine: Machine?, parts: [Part]) -> u8 {
+  if machine is some(Machine { room, dud }) and Stage.enter() >= room { return act_as_dud(dud) }
   answer_assignments(parts) catch _ { return 1 }
   0
+}
+
+fn act_as_dud(dud: Dud) -> u8 {
+  var input = io.stdin()
+  match dud {
+    :dies_at_once => {}
+    :dies_on_its_job => _ = input.read_line() catch _ { none }
+    :hangs => _ = tasks.sleep(1000h)
+  }
+
+  102
 }
 
 type Crash {}

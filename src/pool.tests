@@ -5,7 +5,9 @@ import unix
 import server/scenarios {
   CommandResult, process_with_pid, run_command, start_command, wait, write_file,
 }
-import ./actors { AttemptLog, Ending, Mishap, Part, Stage, with_parts, with_slow_reader }
+import ./actors {
+  AttemptLog, Ending, Machine, Mishap, Part, Stage, with_parts, with_parts_on, with_slow_reader,
+}
 
 with Stage = AttemptLog.new()
 
@@ -78,6 +80,28 @@ test "if some workers can't be started, the rest do the work" with scenarios {
     Exec.register_once("/proc/self/exe", exec.Script { runnable: false })
     result = run_command("grid words -j 2")
     expect result.stdout == printed(1, earliest) and result.stderr.contains("couldn't be started")
+  })
+}
+
+// Under a limit on processes, a worker can be started and then die for want of a thread.
+test "workers that the machine has no room for don't change the answer" with scenarios {
+  parts = [Part { ending: :no_fill, time: 5s }, Part { ending: :filled }]
+  with_parts_on(Machine { room: 1, dud: :dies_at_once }, parts, () => {
+    result = run_command("grid words -j {each(1, 2)}")
+    expect result.exit_code == 0 and result.stdout == printed(1, earliest)
+  })
+}
+
+test "a worker that can't be replaced costs only the branch that it had" with scenarios {
+  parts = [
+    Part { ending: :no_fill, time: 5s },
+    Part { ending: :no_fill, mishaps: [:crash] },
+    Part { ending: :filled },
+  ]
+
+  with_parts_on(Machine { room: 2, dud: :dies_at_once }, parts, () => {
+    expect run_command("grid words -j 2").stdout
+      == printed(2, "Possibly not the earliest fill: 1 earlier branch ran out of retries.")
   })
 }
 
