@@ -49,6 +49,9 @@ fn Work.keep_a_worker_busy(self) {
     last Work.see_through(_, _, seen) returned some(ended) and seen == branch and ended == outcome
   }
 
+  // No branch is taken on with no worker to give it to.
+  claim before Work.see_through(_, held, _) { held is not none }
+
   // This comes before taking a branch, so that asking for more workers than the machine allows
   // costs no branch its chance.
   var worker: WorkerProcess? = WorkerProcess.start(@settings.timeout) catch fault {

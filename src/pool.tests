@@ -6,7 +6,8 @@ import server/scenarios {
   CommandResult, process_with_pid, run_command, start_command, wait, write_file,
 }
 import ./actors {
-  AttemptLog, Ending, Machine, Mishap, Part, Stage, with_parts, with_parts_on, with_slow_reader,
+  AttemptLog, Dud, Ending, Machine, Mishap, Part, Stage, with_parts, with_parts_on,
+  with_slow_reader,
 }
 
 with Stage = AttemptLog.new()
@@ -275,6 +276,25 @@ test "whatever the workers do, the answer is the model's" (script: Script, worke
     }
 
     expect every branch in 0..parts.size { not is_being_searched(branch) }
+  })
+}
+
+type Endings = List<(Ending, Pace)> where 2 <= it.size <= 7
+type FewRetries = Int where 0 <= it <= 2
+
+test "however few of the workers the machine can run, the answer is the model's" (
+  endings: Endings,
+  workers: Workers,
+  room: Workers,
+  dud: Dud,
+  retries: FewRetries,
+) with scenarios {
+  parts = endings.map(((ending, pace)) => Part { ending, time: pace.time })
+  with_parts_on(Machine { room, dud }, parts, () => {
+    result = run_command("grid words -j {workers} --retries {retries} --timeout 1s")
+    (winner, exit_code) = expected_answer(parts)
+    expect result.exit_code == exit_code and result.stdout.lines()[0].to_int() == winner
+    expect not result.stdout.contains("retries")
   })
 }
 
