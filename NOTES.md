@@ -33,8 +33,12 @@
   out of retries can.
 - The pause before a retry is 100 ms, and doubles each time up to 5 s. Each failure is logged on
   standard error, and nothing on standard output depends on timing.
-- If the machine won't start as many workers as were asked for, that's logged and the rest do the
-  work. Failing to start a replacement counts as a failed attempt at its branch.
+- A worker takes a branch only once it has loaded the puzzle. One that fails before then costs no
+  branch anything. It's started again, with the same pauses and as many retries as a branch gets,
+  and is then left out, so the rest do the work. If all are left out, one more is tried alone, and
+  if that's left out too there's no answer, even partway through a search.
+- When a worker fails on a branch, failing to start its replacement counts as a failed attempt at
+  that branch.
 - SIGINT, SIGTERM and SIGHUP all count as an interrupt. No answer is printed, and the command ends
   by that signal.
 - `gridfill --worker` is how the command starts its workers, and isn't meant for people. It trusts

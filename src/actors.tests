@@ -65,18 +65,22 @@ pub fn with_slow_reader(scene: fn()) {
 
 fn read_slowly() -> u8 {
   tasks.cancel_when(() => {
-    var lines = 0
-    while lines < 2 and io.read_stdin_chunk() is some(chunk) {
-      lines += chunk.count(byte => byte == '\n')
-      _ = tasks.sleep(10us * chunk.size)
-    }
-
+    read_a_line_slowly()
+    worker.send(:ready)
+    read_a_line_slowly()
     worker.send(:done(:filled([0])))
   }, worker.send_heartbeats) catch _ {
     return 1
   }
 
   0
+}
+
+fn read_a_line_slowly() {
+  while io.read_stdin_chunk() is some(chunk) {
+    _ = tasks.sleep(10us * chunk.size)
+    if chunk.has('\n') { return }
+  }
 }
 
 fn act(machine: Machine?, parts: [Part]) -> u8 {
@@ -101,6 +105,7 @@ type Crash {}
 fn answer_assignments(parts: [Part]) {
   var input = io.stdin()
   _job = input.read_line()
+  worker.send(:ready)
   while input.read_line() is some(line) {
     branch = json.decode<Assignment>(line).opening[0]
     part = parts[branch]

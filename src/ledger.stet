@@ -38,6 +38,13 @@ pub fn Ledger.is_beaten(self, branch: Size) -> Bool {
   @first_filled < branch
 }
 
+// Says whether a branch that isn't beaten has yet to be handed out.
+pub fn Ledger.has_next(self) -> Bool {
+  claim result == (@started < @outcomes.size and not has_fill_before(@outcomes, @started))
+
+  @started < @outcomes.size and not @is_beaten(@started)
+}
+
 // Hands out each branch once, in order, until the rest are beaten.
 pub fn Ledger.start_next(edit self) -> Size? {
   claim (result is none) == old (@started == @outcomes.size or has_fill_before(@outcomes, @started))
@@ -49,7 +56,7 @@ pub fn Ledger.start_next(edit self) -> Size? {
 
   claim @outcomes == old @outcomes
 
-  if @started == @outcomes.size or @is_beaten(@started) { return none }
+  if not @has_next() { return none }
   @started += 1
   @started - 1
 }

@@ -106,6 +106,41 @@ test "a worker that can't be replaced costs only the branch that it had" with sc
   })
 }
 
+test "if the workers crowd each other out, one alone does the work" with scenarios {
+  with_parts([Part { ending: :no_fill }, Part { ending: :filled }], () => {
+    for _ in 0..2 {
+      Exec.register_once("/proc/self/exe", exec.Script { code: 102 })
+    }
+
+    expect run_command("grid words -j 2 --retries 0") == CommandResult {
+      stdout: printed(1, earliest),
+      stderr: "gridfill: a worker crashed, and there are no retries left\n".repeat(2),
+    }
+  })
+}
+
+test "the answer doesn't wait for a worker that hangs before it has a branch" with scenarios {
+  // Either the last branch is taken, or a fill beats it.
+  parts = [Part { ending: each(Ending.no_fill, :filled), time: 1s }, Part { ending: :no_fill }]
+  with_parts_on(Machine { room: 1, dud: :hangs }, parts, () => {
+    (result, time) = timed_run("-j 2 --timeout 1h")
+    expect result.stderr == "" and 1s <= time < 2s
+    expect Exec.calls.size == 2
+  })
+}
+
+test "if every worker dies before it's ready, the command soon gives up" with scenarios {
+  with_parts_on(
+    Machine { room: 0, dud: each(Dud.all) },
+    List.filled(50, Part { ending: :filled }),
+    () => {
+      (result, time) = timed_run("-j 2 --timeout 1s")
+      expect result.exit_code == 5 and result.stdout == "" and time < 10s
+      expect Exec.calls.size == (2 + 1) * 4
+    },
+  )
+}
+
 test "if none can be started, there's no answer" with scenarios {
   with_parts([Part { ending: :filled }], () => {
     Exec.only_scripts = true
@@ -118,7 +153,7 @@ test "a worker that never reads its job is timed out" with scenarios {
   with_parts([Part { ending: :filled }], () => {
     Exec.register_once("/proc/self/exe", exec.Script { steps: [:sleep(1000h)] })
     (result, time) = timed_run("--timeout 3s")
-    expect result.stderr == "gridfill: branch 1: a worker went silent, retrying in 100ms\n"
+    expect result.stderr == "gridfill: a worker went silent, retrying in 100ms\n"
     expect result.stdout == printed(0, earliest) and 3s <= time < 4s
   })
 }
@@ -137,7 +172,7 @@ test "a worker that never reads a long job is timed out, though it ignores SIGTE
     })
 
     (result, time) = timed_run("--timeout 3s")
-    expect result.stderr == "gridfill: branch 1: a worker went silent, retrying in 100ms\n"
+    expect result.stderr == "gridfill: a worker went silent, retrying in 100ms\n"
     expect result.stdout == printed(0, earliest) and 3s <= time < 4s
   })
 }

@@ -1,12 +1,13 @@
-// What the command and its workers say to each other, as lines of JSON. A worker is sent a Job and
-// then one Assignment at a time, and sends a Reply for each, with heartbeats in between.
+// What the command and its workers say to each other, as lines of JSON. A worker is sent a Job, and
+// says when it's ready. Then it's sent one Assignment at a time, and says when each is done. It
+// sends heartbeats throughout.
 import json { Json }
 import ./puzzle { Puzzle }
 import ./search { Budget, Finding, Opening }
 
 pub data Job { puzzle: Puzzle, budget: Budget }
 pub data Assignment { opening: Opening }
-pub type Reply = heartbeat | done(Finding)
+pub type Reply = heartbeat | ready | done(Finding)
 
 pub Job is Json
 pub Assignment is Json

@@ -27,15 +27,17 @@ fn answer_assignments() {
 }
 
 fn work_on(job: Job, edit input: io.Reader) {
-  // Each reply is a fresh search's finding for the latest opening, on the job's whole budget.
+  // Each finding is a fresh search's for the latest opening, on the job's whole budget.
   claim before send(reply) {
-    (last json.decode<Assignment>(_) returned assignment)
-      and reply is :done(finding)
-      and finding == Searcher.new(job.puzzle).search(assignment.opening, job.budget)
-      and misses_nothing(finding, job.puzzle, assignment.opening)
+    if reply is :done(finding) {
+      (last json.decode<Assignment>(_) returned assignment)
+        and finding == Searcher.new(job.puzzle).search(assignment.opening, job.budget)
+        and misses_nothing(finding, job.puzzle, assignment.opening)
+    }
   }
 
   searcher = cores.compute(() => Frozen.of(Searcher.new(job.puzzle))) else return
+  send(:ready)
   while input.read_line() is some(line) {
     Assignment { opening } = json.decode<Assignment>(line)
     finding = cores.compute(() => searcher.search(opening, job.budget)) else return

@@ -20,6 +20,7 @@ test "it answers each assignment in turn, with a fresh budget" with scenarios {
     replies = result.stdout.lines().filter_map(line => json.try_decode<Reply>(line))
     expect result.exit_code == 0
     expect replies == [
+      :ready,
       :done(:filled([0, 1, 2, 3])),
       :done(:no_fill),
       :done(:over_budget),
@@ -33,7 +34,7 @@ test "it sends heartbeats until its input ends" with scenarios {
     process = start_command("")
     process.type_text(job_line())
     wait(1100ms)
-    expect process.stdout() == protocol.line(Reply.heartbeat).repeat(4)
+    expect process.stdout() == protocol.line(Reply.ready) + protocol.line(Reply.heartbeat).repeat(4)
     process.close_input()
     expect process.wait_for_exit(1s) == 0
   })

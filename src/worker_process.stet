@@ -29,10 +29,23 @@ pub type WorkerProcess {
   output: net.ConnId,
   lines: streams.LineReader,
   timeout: Duration,  // how long it may show no sign of life
-  has_job: Bool = false,
 }
 
-pub fn WorkerProcess.start(timeout: Duration) -> WorkerProcess {
+// Returns a worker that has loaded the job. Until then there's no telling whether the machine has
+// the threads and the memory for it.
+pub fn WorkerProcess.start(job_line: Str, timeout: Duration) -> WorkerProcess {
+  claim if succeeds { last WorkerProcess.receive returned :ready }
+
+  var process = launch(timeout)
+  process.load(job_line) catch fault {
+    process.stop()
+    fail fault
+  }
+
+  process
+}
+
+fn launch(timeout: Duration) -> WorkerProcess {
   options = exec.Start {
     input: :pipe,
     output: :pipe,
@@ -52,14 +65,17 @@ pub fn WorkerProcess.start(timeout: Duration) -> WorkerProcess {
   WorkerProcess { child, input, output, lines: streams.LineReader.new(system.no_limit), timeout }
 }
 
+fn WorkerProcess.load(edit self, job_line: Str) {
+  @send(job_line)
+  if @next_news() is not :ready { fail Fault.bad_reply }
+}
+
 // Has the worker search a branch. It fails in a canceled task too. After any failure, stop this
 // worker, or its late reply could be taken for the next branch's.
-pub fn WorkerProcess.search(edit self, job_line: Str, opening: Opening) -> Finding {
-  if not replace(edit @has_job, true) { @send(job_line) }
+pub fn WorkerProcess.search(edit self, opening: Opening) -> Finding {
   @send(protocol.line(Assignment { opening }))
-  loop {
-    if @receive() is :done(finding) { return finding }
-  }
+  :done(finding) = @next_news() else fail Fault.bad_reply
+  finding
 }
 
 // Returns once the process is gone. It has nothing to save, and a frozen one would ignore SIGTERM.
@@ -69,6 +85,14 @@ pub fn WorkerProcess.stop(take self) { _ = exec.stop(@child, :kill, 0s) }
 fn WorkerProcess.send(self, line: [u8]) {
   for piece in line.chunks(64 << 10) {
     tasks.limit_waits(@timeout, () => @input.add(piece)) catch e { fail fault_of(e) }
+  }
+}
+
+// Waits for a reply that isn't a heartbeat.
+fn WorkerProcess.next_news(edit self) -> Reply {
+  loop {
+    reply = @receive()
+    if reply is not :heartbeat { return reply }
   }
 }
 

@@ -69,13 +69,28 @@ def workers_of(command, count):
     return find()
 
 
+def wait_for_a_branch(pid):
+    """Waits until a worker has read the planted list, and several messages after it."""
+    seen = set()
+
+    def has_read_on():
+        bytes_read = int(read_proc(pid, "io").split()[1])
+        if bytes_read > job_words_size:
+            seen.add(bytes_read)
+        return len(seen) > 3
+
+    wait_until(has_read_on)
+
+
 # A fill is planted behind 60 branches that each use up their budget.
 rows = random_words(7, 8, 8)
 columns = ["".join(column) for column in zip(*rows)]
 save("grid", ["." * 8] * 7)
 noise = random_words(150_000, 7, 8)
 save("noise", noise)
-save("words", columns + random_words(60, 8, 8) + rows + noise)
+planted_words = columns + random_words(60, 8, 8) + rows + noise
+save("words", planted_words)
+job_words_size = sum(len(f'"{word}",') for word in set(planted_words))
 PLANTED = ["grid", "words", "--budget", "200"]
 ENDLESS = ["grid", "noise", "--budget", "1000000000000"]
 code, answer, err = finish(start(*PLANTED, "-j", "1"))
@@ -97,12 +112,24 @@ def test_no_worker_outlives_an_answer():
 def test_killed_and_frozen_workers_are_replaced():
     command = start(*PLANTED, "-j", "2", "--timeout", "2s")
     killed, frozen = workers_of(command, 2)
+    wait_for_a_branch(frozen)
     os.kill(frozen, signal.SIGSTOP)
+    wait_for_a_branch(killed)
     os.kill(killed, signal.SIGKILL)
     code, out, err = finish(command)
     assert (code, out) == (3, answer), (code, out, err)
     assert "crashed, retrying" in err and "went silent, retrying" in err, err
     assert not is_worker(frozen)
+
+
+def test_workers_that_are_killed_and_frozen_as_they_start():
+    command = start(*PLANTED, "-j", "2", "--timeout", "2s")
+    killed, frozen = workers_of(command, 2)
+    os.kill(frozen, signal.SIGSTOP)
+    os.kill(killed, signal.SIGKILL)
+    code, out, err = finish(command)
+    assert (code, out) == (3, answer), (code, out, err)
+    assert "crashed, retrying" in err and not is_worker(frozen), err
 
 
 def test_a_long_search_or_a_suspended_command_is_not_silence():
