@@ -96,6 +96,14 @@ test "bad input is refused, with its place" with scenarios {
   })
 }
 
+test "words that have run together on one line are refused, and not dropped" with scenarios {
+  // Lines that end in CR alone, and two lists that were joined with no line break between them.
+  with_files(".. ..", each("at;50\ran;40\rto;30\rno;20\r", "at;50an;40 to;30 no;20"), () => {
+    result = run_command("grid words")
+    expect result.exit_code == 2 and result.stderr.starts_with("gridfill: words: line 1: ")
+  })
+}
+
 test "a grid that can't be filled is refused, with the reason" with scenarios {
   (rows, reason) = each(
     ("#", "the grid has no slots"),
