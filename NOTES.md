@@ -24,8 +24,10 @@
   slots.
 - Words and grids use A-Z and 0-9, in either case. Any other character is refused with its line, and
   empty lines are skipped.
-- A score after a word, as in `OREO;50`, is ignored, so sort the list first. A word that's listed
-  twice keeps its first place.
+- A score after a word, as in `OREO;50`, is ignored, so sort the list first. So is a note after the
+  score, as in `OREO;50;a cookie`. A score that isn't a number is refused with its line, as is a
+  note with a `;` or a CR in it, since either may be two lines that have run together.
+- A word that's listed twice keeps its first place.
 - If there's no fill because no word fits some slot, the last line names the first such slot.
 - Every word that's put in a slot after the branch's opening counts toward the budget, even if it
   was the only choice or is taken back. A retry starts the branch again, with its whole budget.
