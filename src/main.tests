@@ -96,6 +96,14 @@ test "bad input is refused, with its place" with scenarios {
   })
 }
 
+test "a byte that isn't UTF-8 is refused with its line" with scenarios {
+  with_files(".. ..", "at", () => {
+    file = each("grid", "words")
+    write_file(file, concat(["AT\r\n\nN", [u8(0xe9)], "\nTO\n"]))  // é in Latin-1
+    expect run_command("grid words") == refusal("{file}: line 3: it isn't UTF-8 text")
+  })
+}
+
 test "words that have run together on one line are refused, and not dropped" with scenarios {
   // Lines that end in CR alone, and two lists that were joined with no line break between them.
   with_files(".. ..", each("at;50\ran;40\rto;30\rno;20\r", "at;50an;40 to;30 no;20"), () => {
