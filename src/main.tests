@@ -104,6 +104,17 @@ test "a byte that isn't UTF-8 is refused with its line" with scenarios {
   })
 }
 
+test "every byte that a file can't have is refused with its line" with scenarios {
+  byte = u8(each(0..256))
+  (file, allowed) = each(("grid", "\n#."), ("words", "\n"))
+  if byte.is_letter() or byte.is_digit() or allowed.bytes.has(byte) { return }
+  with_files("...", "ant", () => {
+    write_file(file, concat(["ANT\nA", [byte], "T\n"]))
+    result = run_command("grid words")
+    expect result.exit_code == 2 and result.stderr.starts_with("gridfill: {file}: line 2")
+  })
+}
+
 test "words that have run together on one line are refused, and not dropped" with scenarios {
   // Lines that end in CR alone, and two lists that were joined with no line break between them.
   with_files(".. ..", each("at;50\ran;40\rto;30\rno;20\r", "at;50an;40 to;30 no;20"), () => {
