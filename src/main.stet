@@ -41,8 +41,14 @@ const broke_down: u8 = 5
 data Failure { exit_code: u8, message: Text }
 
 // Reads a file that an editor may have begun with a byte-order mark.
-fn read_text(file: Path) -> Text {
-  text = io.read_text(file) catch e { fail Failure { exit_code: bad_input, message: "{e}" } }
+fn read_text(file: cli.File) -> Text {
+  bytes = io.read(file.path()) catch e { fail Failure { exit_code: bad_input, message: "{e}" } }
+  text = bytes.utf8() else {
+    index = bytes.split('\n').list().find_where(line => line.utf8() is none)
+      else panic("no character spans two lines")
+    fail Failure { exit_code: bad_input, message: "{file}: line {index + 1}: it isn't UTF-8 text" }
+  }
+
   text.trim_prefix("\u{feff}")
 }
 
@@ -53,8 +59,8 @@ fn read_puzzle(options: Options) -> Puzzle {
 
   claim if succeeds { result.allows_repeats == options.allow_repeats }
 
-  grid_text = read_text(options.grid.path())
-  words_text = read_text(options.words.path())
+  grid_text = read_text(options.grid)
+  words_text = read_text(options.words)
   Puzzle {
     grid: grid.parse(grid_text) catch e {
       fail Failure { exit_code: bad_input, message: "{options.grid}: {e}" }
