@@ -8,6 +8,7 @@ import sockets
 import system
 import ./branches
 import ./grid
+import ./ledger { Answer }
 import ./pool
 import ./puzzle { Puzzle }
 import ./report
@@ -90,6 +91,9 @@ fn run(options: Options) -> u8 {
       printed == report.text(searched, answer)
     }
   }
+
+  // It prints nothing after an interrupt, even one that came just as the answer was found.
+  claim before io.write_stdout(_) { last sockets.until_signal<Answer?> returned (_, none) }
 
   claim if succeeds {
     any pool.find_answer(_, _, _) returned some(answer) {

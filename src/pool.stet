@@ -38,6 +38,10 @@ pub fn find_answer(puzzle: Puzzle, openings: [Opening], settings: Settings) -> A
     }
   }
 
+  // The answer is the ledger's, and the ledger has every branch.
+  claim last Ledger.answer returned answer and answer == result
+  claim before Ledger.new(branch_count) { branch_count == openings.size }
+
   job_line = protocol.line(Job { puzzle, budget: settings.budget })
   work = Work { puzzle, job_line, openings, settings }
   with Branches = Ledger.new(openings.size) {

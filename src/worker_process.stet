@@ -34,6 +34,7 @@ pub type WorkerProcess {
 // Returns a worker that has loaded the job. Until then there's no telling whether the machine has
 // the threads and the memory for it.
 pub fn WorkerProcess.start(job_line: Str, timeout: Duration) -> WorkerProcess {
+  claim before WorkerProcess.send(_, sent) { sent == job_line.bytes }
   claim if succeeds { last WorkerProcess.receive returned :ready }
 
   var process = launch(timeout)
@@ -73,6 +74,13 @@ fn WorkerProcess.load(edit self, job_line: Str) {
 // Has the worker search a branch. It fails in a canceled task too. After any failure, stop this
 // worker, or its late reply could be taken for the next branch's.
 pub fn WorkerProcess.search(edit self, opening: Opening) -> Finding {
+  // The finding is the one that the worker sent when it was asked about this opening.
+  claim before WorkerProcess.send(_, sent) { sent == protocol.line(Assignment { opening }).bytes }
+  claim before WorkerProcess.receive(_) { WorkerProcess.send returned _ }
+  claim if succeeds {
+    last json.decode<Reply> returned reply and reply == :done(result)
+  }
+
   @send(protocol.line(Assignment { opening }))
   :done(finding) = @next_news() else fail Fault.bad_reply
   finding
