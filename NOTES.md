@@ -6,6 +6,15 @@
 - **Does an entry that's already written in the grid have to be in the word list?** Here it does.
 - **Should an interrupt print the best fill so far?** Here it doesn't, since that fill would depend
   on which worker finished first.
+- **Should scores rank the words?** Here only the order of the lines does, so a list that's sorted by
+  spelling gives the first fill in the alphabet, with no warning.
+- **Should the whole search have a limit, or show its progress?** Here only each branch has one, so
+  an open 7×7 grid can run for minutes and print nothing.
+- **Should a branch pass to another worker when its own can't be replaced?** Here it runs out of
+  retries, and the answer is marked, even if other workers are healthy.
+- **Should pausing the command and its workers together count as silence?** Here it can, if the
+  pause outlasts `--timeout`, and then each running branch loses a retry. Ctrl-Z pauses only the
+  command, which costs nothing, but the workers go on to the end of their branches.
 
 ## Rules that must always hold
 1. A printed fill is a real one: every slot holds a word from my list, the words agree where they
