@@ -1,7 +1,7 @@
 // These tests run the real main on a simulated machine.
 import server/scenarios { CommandResult, run_command, start_command, write_file }
 import ./model
-import ./samples { random_puzzle }
+import ./samples { random_puzzle, themed_puzzle }
 
 // Runs a test's commands on a machine with the files `grid` and `words`, whose lines are given here
 // with spaces between them.
@@ -243,16 +243,12 @@ fn with_puzzle(puzzle: Puzzle, scene: fn(Str)) {
 
 test "any number of workers print the same, and it's the model's earliest fill" (seed: u32)
     with scenarios {
-  puzzle = random_puzzle(seed)
+  puzzle = if each(true, false) { random_puzzle(seed) } else { themed_puzzle(seed) }
   with_puzzle(puzzle, command => {
     result = run_command("{command} --branches 4 -j 3")
     expect result == run_command("{command} --branches 4 -j 1")
-    if model.all_fills(puzzle).first() is some(fill) {
-      expect result
-        == CommandResult { stdout: "{model.shown(puzzle, fill)}This is the earliest fill.\n" }
-    } else {
-      expect result.exit_code == 1
-    }
+    exit_code = if model.all_solutions(puzzle).is_empty() { 1 } else { 0 }
+    expect result == CommandResult { exit_code, stdout: model.output(puzzle) }
   })
 }
 

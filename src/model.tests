@@ -26,34 +26,50 @@ pub fn entries_of(width: Size, squares: [u8]) -> List<Entry> {
   })
 }
 
-// Returns every fill, earliest first.
-pub fn all_fills(puzzle: Puzzle) -> List<List<Size>> {
+// Returns the entry if the grid gives every one of its letters.
+fn written_in(puzzle: Puzzle, entry: Entry) -> Text? {
+  letters = entry.squares.map(at => puzzle.grid.squares[at])
+  if letters.has('.') { none } else { letters.utf8_lossy() }
+}
+
+// Returns the words of every fill, earliest first.
+pub fn all_solutions(puzzle: Puzzle) -> List<List<Text>> {
   entries = entries_of(puzzle.grid.width, puzzle.grid.squares)
-  var fills: List<List<Size>> = [[]]
-  for _ in entries {
-    var longer = List<List<Size>>()
-    for fill in fills {
-      for rank in 0..puzzle.words.size {
-        if can_follow(puzzle, entries, fill, rank) { longer.push(fill + [rank]) }
+  var solutions: List<List<Text>> = [[]]
+  for entry in entries {
+    choices: List<Text> = if written_in(puzzle, entry) is some(written) {
+      [written]
+    } else {
+      puzzle.words.map(word => "{word}")
+    }
+
+    var longer = List<List<Text>>()
+    for solution in solutions {
+      for word in choices {
+        if can_follow(puzzle, entries, solution, word) { longer.push(solution + [word]) }
       }
     }
 
-    fills = longer
+    solutions = longer
   }
 
-  fills.sorted()
+  solutions
 }
 
-fn can_follow(puzzle: Puzzle, entries: [Entry], fill: [Size], rank: Size) -> Bool {
-  squares = entries[fill.size].squares
-  word = puzzle.words[rank]
-  if word.size != squares.size or (fill.has(rank) and not puzzle.allows_repeats) { return false }
+// The same fills, with each word as its rank.
+pub fn all_fills(puzzle: Puzzle) -> List<List<Size>> {
+  all_solutions(puzzle).map(solution => solution.map(word => {
+    Size(puzzle.words.find_where(known => known == word) else panic("{word} has no rank"))
+  }))
+}
+
+fn can_follow(puzzle: Puzzle, entries: [Entry], solution: [Text], word: Text) -> Bool {
+  squares = entries[solution.size].squares
+  if not fits(puzzle, squares, word) { return false }
+  if solution.has(word) and not puzzle.allows_repeats { return false }
   for position, square in squares {
-    given = puzzle.grid.squares[square]
-    if given != '.' and given != word[position] { return false }
-    for slot, other in fill {
-      if entries[slot].squares.find(square) is some(at)
-          and puzzle.words[other][at] != word[position] {
+    for slot, other in solution {
+      if entries[slot].squares.find(square) is some(at) and other[at] != word[position] {
         return false
       }
     }
@@ -62,11 +78,37 @@ fn can_follow(puzzle: Puzzle, entries: [Entry], fill: [Size], rank: Size) -> Boo
   true
 }
 
+fn fits(puzzle: Puzzle, squares: [Size], word: Str) -> Bool {
+  if word.size != squares.size { return false }
+  for position, square in squares {
+    given = puzzle.grid.squares[square]
+    if given != '.' and given != word[position] { return false }
+  }
+
+  true
+}
+
+// Returns what the command prints if no branch runs out of anything.
+pub fn output(puzzle: Puzzle) -> Text {
+  if all_solutions(puzzle).first() is some(solution) {
+    return "{shown(puzzle, solution)}This is the earliest fill.\n"
+  }
+
+  for entry in entries_of(puzzle.grid.width, puzzle.grid.squares) {
+    if written_in(puzzle, entry) is none
+        and not puzzle.words.any(word => fits(puzzle, entry.squares, word)) {
+      return "There is no fill: no word in the list fits {entry.name}.\n"
+    }
+  }
+
+  "There is no fill.\n"
+}
+
 // Returns what the command prints above its verdict.
-pub fn shown(puzzle: Puzzle, fill: [Size]) -> Text {
+fn shown(puzzle: Puzzle, solution: [Text]) -> Text {
   var squares = copy puzzle.grid.squares, listing = ""
   for slot, entry in entries_of(puzzle.grid.width, puzzle.grid.squares) {
-    word = puzzle.words[fill[slot]]
+    word = solution[slot]
     for position, at in entry.squares { squares[at] = word[position] }
     listing.add("{entry.name} {word}\n")
   }

@@ -66,6 +66,34 @@ pub fn long_list_puzzle(seed: u32) -> Puzzle {
   puzzle_of(rows, words.join(" "), allows_repeats: rng.below(4) == 0)
 }
 
+// One of the puzzles above with some entries written in, many of which aren't in the list. They
+// come from one of its fills if it has any, but now and then one is misspelled.
+pub fn themed_puzzle(seed: u32) -> Puzzle {
+  var rng = random.new(seed ^ 1)
+  plain = if rng.below(4) == 0 { long_list_puzzle(seed) } else { random_puzzle(seed) }
+  solutions = model.all_solutions(plain)
+  solution = rng.choice(solutions)
+  var squares = copy plain.grid.squares, words = copy plain.words
+  for slot, entry in model.entries_of(plain.grid.width, plain.grid.squares) {
+    if rng.below(3) > 0 { continue }
+    for position, at in entry.squares {
+      squares[at] = if solution is some(entries) and rng.below(16) > 0 {
+        entries[slot][position]
+      } else {
+        "ABC"[rng.below(3)]
+      }
+    }
+  }
+
+  for entry in model.entries_of(plain.grid.width, squares) {
+    letters = entry.squares.map(at => squares[at])
+    if rng.below(3) > 0 { words.retain(word => word.bytes != letters) }
+  }
+
+  rows = squares.chunks(plain.grid.width).map(row => row.utf8_lossy())
+  puzzle_of(rows.join(" "), words.join(" "), allows_repeats: rng.below(2) == 0)
+}
+
 fn random_word(edit rng: random.Rng, length: Size) -> Text {
   rng.below(36.pow(length)).to_radix(36, length).upper_ascii()
 }
