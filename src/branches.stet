@@ -1,5 +1,6 @@
 // Splits the search into branches. The split mustn't depend on the number of workers, since it
 // decides which branches run out of budget.
+import ./grid
 import ./puzzle { Fill, Puzzle, beats }
 import ./search { Opening, Searcher, are_in_order, has_branch_for, is_opening_of }
 
@@ -20,18 +21,23 @@ pub fn split(puzzle: Puzzle, wanted: Int) -> List<Opening> {
   claim is_split_of(puzzle, result)
   claim terminates
 
+  // A grid with no blanks has only one branch. Asking for two puts its whole fill in the opening,
+  // where it needs no budget. NOTES.md says why that's only done if an entry isn't in the list.
+  is_own_fill = puzzle.listed < puzzle.words.size and not puzzle.grid.squares.has(grid.blank)
+  enough = if is_own_fill { max(wanted, 2) } else { wanted }
+
   searcher = Searcher.new(puzzle)
   var openings: List<Opening> = [[]]
   for _ in puzzle.grid.slots {
     invariant is_split_of(puzzle, openings)
 
-    if openings.size >= wanted { break }
+    if openings.size >= enough { break }
 
     var finer = List<Opening>()
     for done, opening in openings {
       invariant is_split_of(puzzle, finer + openings[done..])
 
-      has_enough = finer.size + (openings.size - done) >= wanted
+      has_enough = finer.size + (openings.size - done) >= enough
       if has_enough { finer.push(opening) } else { finer.append(searcher.extensions(opening)) }
     }
 

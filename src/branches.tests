@@ -1,5 +1,5 @@
 import ./model
-import ./samples { long_list_puzzle, puzzle_of, random_puzzle }
+import ./samples { long_list_puzzle, puzzle_of, random_puzzle, themed_puzzle }
 
 test "there's a branch for each word of the first slot, if that makes enough" {
   puzzle = puzzle_of("..#..", "at cat to be")
@@ -20,7 +20,12 @@ test "a puzzle that plainly has no fill has no branches" {
 type Wanted = Int where 1 <= it <= 40
 
 test "the branches' fills, end to end, are all the fills in order" (seed: u32, wanted: Wanted) {
-  puzzle = if each(true, false) { random_puzzle(seed) } else { long_list_puzzle(seed) }
+  puzzle = match each(0..3) {
+    0 => random_puzzle(seed)
+    1 => long_list_puzzle(seed)
+    else => themed_puzzle(seed)
+  }
+
   fills = model.all_fills(puzzle)
   by_branch = split(puzzle, wanted)
     .flat_map(opening => { fills.filter(fill => fill[..opening.size] == opening) })
@@ -31,6 +36,14 @@ test "the branches' fills, end to end, are all the fills in order" (seed: u32, w
 test "the random puzzles include many with no fill, and many with several" {
   counts = List.filled_by(100, seed => model.all_fills(random_puzzle(u32(seed))).size)
   expect counts.count(count => count == 0) >= 20 and counts.count(count => count >= 2) >= 20
+}
+
+test "many themed puzzles have an entry that isn't in the list, with a fill and with none" {
+  puzzles = List
+    .filled_by(100, seed => themed_puzzle(u32(seed)))
+    .filter(puzzle => puzzle.listed < puzzle.words.size)
+  filled = puzzles.count(puzzle => not model.all_fills(puzzle).is_empty())
+  expect filled >= 15 and puzzles.size - filled >= 15
 }
 
 test "the puzzles with long lists nearly all have a fill, and many have several" {

@@ -4,7 +4,7 @@
 part proofs/candidates, proofs/settled
 
 import ./grid
-import ./puzzle { Fill, Puzzle }
+import ./puzzle { Fill, Puzzle, has_blank, is_written }
 import ./word_index { Crossing, Letter, WordGroup, WordIndex, has_member, letter_of }
 import ./word_list { Rank }
 
@@ -101,14 +101,21 @@ pub fn Candidates.new(puzzle: Puzzle, index: WordIndex) -> Candidates? {
   candidates
 }
 
-// Returns the set of words that agree with the letters that were given in the slot.
+// Returns the set of words that the slot may use, and that agree with the letters given in it.
 fn words_that_fit(puzzle: Puzzle, index: WordIndex, slot: Size) -> List<u64> {
   proved require identical(index.puzzle, puzzle), slot < index.slots.size
   claim is_first_set(result, index, slot)
 
   group = index.group_of(slot)
-  var words = List<u64>.filled(group.ranks.size / 64, u64.max_value())
-  if group.ranks.size % 64 > 0 { words.push((u64(1) << (group.ranks.size % 64)) - 1) }
+  usable = if has_blank(puzzle.grid, puzzle.grid.slots[slot]) {
+    group.ranks.partition_point(rank => rank < puzzle.listed)
+  } else {
+    group.ranks.size
+  }
+
+  var words = List<u64>.filled(usable / 64, u64.max_value())
+  if usable % 64 > 0 { words.push((u64(1) << (usable % 64)) - 1) }
+  words.grow_to(group.chunk_count, 0)
   for position, square in puzzle.grid.slots[slot].squares {
     invariant words.size == group.chunk_count
     invariant every bit, rank in group.ranks {

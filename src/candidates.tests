@@ -51,6 +51,11 @@ test "candidates are listed across chunks" {
   expect at_first(puzzle_of("...", words)) == [words]
 }
 
+test "an entry that isn't in the list is a candidate only where it's written" {
+  words = List.filled_by(each(1, 63, 64, 65), n => n.zero_pad(2)).join(" ")
+  expect at_first(puzzle_of("ZQ#..", words, allows_repeats: true)) == ["ZQ", words]
+}
+
 test "a given letter rules out words in every chunk" {
   words = List.filled_by(200, n => n.zero_pad(3))
   expect at_first(puzzle_of("..7", words.join(" ")))

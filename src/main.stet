@@ -59,18 +59,21 @@ fn read_puzzle(options: Options) -> Puzzle {
   }
 
   claim if succeeds { result.allows_repeats == options.allow_repeats }
+  claim if succeeds {
+    last word_list.parse returned parsed and result.words[..result.listed] == parsed
+  }
 
   grid_text = read_text(options.grid)
   words_text = read_text(options.words)
-  Puzzle {
-    grid: grid.parse(grid_text) catch e {
-      fail Failure { exit_code: bad_input, message: "{options.grid}: {e}" }
-    },
-    words: word_list.parse(words_text) catch e {
-      fail Failure { exit_code: bad_input, message: "{options.words}: {e}" }
-    },
-    allows_repeats: options.allow_repeats,
+  given = grid.parse(grid_text) catch e {
+    fail Failure { exit_code: bad_input, message: "{options.grid}: {e}" }
   }
+
+  list = word_list.parse(words_text) catch e {
+    fail Failure { exit_code: bad_input, message: "{options.words}: {e}" }
+  }
+
+  Puzzle.new(given, list, options.allow_repeats)
 }
 
 fn run(options: Options) -> u8 {

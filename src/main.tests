@@ -238,7 +238,7 @@ test "output that's lost is reported" with scenarios {
 fn with_puzzle(puzzle: Puzzle, scene: fn(Str)) {
   rows = puzzle.grid.squares.chunks(puzzle.grid.width).map(row => row.utf8_lossy())
   command = "grid words {if puzzle.allows_repeats { "--allow-repeats" } else { "" }}"
-  with_files(rows.join(" "), puzzle.words.join(" "), () => scene(command))
+  with_files(rows.join(" "), model.list_of(puzzle).join(" "), () => scene(command))
 }
 
 test "any number of workers print the same, and it's the model's earliest fill" (seed: u32)

@@ -1,4 +1,4 @@
-// A slow, plain account of a puzzle's slots and fills. It reads only the squares and the words, and
+// A slow, plain account of a puzzle's slots and fills. It reads only the squares and the list, and
 // shares no code with the program.
 import ./puzzle { Puzzle }
 
@@ -26,6 +26,8 @@ pub fn entries_of(width: Size, squares: [u8]) -> List<Entry> {
   })
 }
 
+pub fn list_of(puzzle: Puzzle) -> List<Text> { puzzle.words[..puzzle.listed].map(word => "{word}") }
+
 // Returns the entry if the grid gives every one of its letters.
 fn written_in(puzzle: Puzzle, entry: Entry) -> Text? {
   letters = entry.squares.map(at => puzzle.grid.squares[at])
@@ -40,7 +42,7 @@ pub fn all_solutions(puzzle: Puzzle) -> List<List<Text>> {
     choices: List<Text> = if written_in(puzzle, entry) is some(written) {
       [written]
     } else {
-      puzzle.words.map(word => "{word}")
+      list_of(puzzle)
     }
 
     var longer = List<List<Text>>()
@@ -96,7 +98,7 @@ pub fn output(puzzle: Puzzle) -> Text {
 
   for entry in entries_of(puzzle.grid.width, puzzle.grid.squares) {
     if written_in(puzzle, entry) is none
-        and not puzzle.words.any(word => fits(puzzle, entry.squares, word)) {
+        and not list_of(puzzle).any(word => fits(puzzle, entry.squares, word)) {
       return "There is no fill: no word in the list fits {entry.name}.\n"
     }
   }

@@ -2,7 +2,74 @@
 import ./grid { Grid, Slot }
 import ./word_list { Rank, Word }
 
-pub data Puzzle { grid: Grid, words: List<Word>, allows_repeats: Bool }
+// The first `listed` words are the constructor's list. The rest are entries that are written in the
+// grid and aren't in the list. They have ranks too, but only a written slot can hold one.
+pub data Puzzle { grid: Grid, words: List<Word>, listed: Size, allows_repeats: Bool }
+  where listed <= words.size
+
+pub fn Puzzle.new(given: Grid, take list: List<Word>, allows_repeats: Bool) -> Puzzle {
+  claim result.grid == given and result.allows_repeats == allows_repeats
+  claim result.words[..result.listed] == old list
+
+  // A written entry that's in the list has no second rank, which could hide a repeat.
+  claim if (old list).all_distinct(word => word) { result.words.all_distinct(word => word) }
+
+  // Each written entry stands, whatever the list has.
+  claim every slot in given.slots {
+    if is_written(given, slot) {
+      any word in result.words { is_entry(word, given, slot) }
+    }
+  }
+
+  written = written_entries(given)
+  listed = list.size
+  unlisted = written.difference(Set.of(list.filter(word => written.has(word))))
+  list.append(unlisted.keys())
+  prove every word in written { list.has(word) }
+  Puzzle { grid: given, words: list, listed, allows_repeats }
+}
+
+// The grid gives every one of the slot's letters.
+pub spec fn is_written(given: Grid, slot: Slot) -> Bool {
+  every at in slot.squares { given.squares.get(at) != grid.blank }
+}
+
+// Reading along the slot in the grid gives the word.
+pub spec fn is_entry(word: Word, given: Grid, slot: Slot) -> Bool {
+  word.size == slot.squares.size
+    and every position, at in slot.squares { given.squares.get(at) == word[position] }
+}
+
+fn written_entries(given: Grid) -> Set<Word> {
+  claim every slot in given.slots {
+    if is_written(given, slot) {
+      any word in result { is_entry(word, given, slot) }
+    }
+  }
+
+  var entries = Set<Word>()
+  for done, slot in given.slots {
+    invariant every earlier in given.slots[..done] {
+      if is_written(given, earlier) {
+        any word in entries { is_entry(word, given, earlier) }
+      }
+    }
+
+    if has_blank(given, slot) { continue }
+    letters = slot.squares.map(at => given.squares[at])
+
+    // allow(slow-guard): it reads each written entry once.
+    entries.put(letters.into_text() else panic("a grid has only ASCII"))
+  }
+
+  entries
+}
+
+pub fn has_blank(given: Grid, slot: Slot) -> Bool {
+  claim result == not is_written(given, slot)
+
+  slot.squares.any(at => given.squares[at] == grid.blank)
+}
 
 // A word for each slot, in the slots' sequence. So `<` says which of two fills is earlier.
 pub type Fill = List<Rank>
@@ -17,10 +84,12 @@ pub spec fn Puzzle.is_fill(self, fill: [Rank]) -> Bool {
     and (@allows_repeats or fill.all_distinct(rank => rank))
 }
 
-// The word is in the list, is as long as the slot, and has the letters that were given there.
+// The word is as long as the slot, and has the letters that were given there. It's in the list,
+// unless the slot is written.
 pub spec fn Puzzle.can_hold(self, slot: Int, rank: Rank) -> Bool {
   0 <= slot < @grid.slots.size
     and rank < @words.size
+    and (rank < @listed or is_written(@grid, @grid.slots[slot]))
     and @words[rank].size == @grid.slots[slot].squares.size
     and every position, at in @grid.slots[slot].squares {
       @grid.squares[at] == grid.blank or @grid.squares[at] == @words[rank][position]
@@ -82,6 +151,7 @@ pub fn Puzzle.draw(self, fill: [Rank]) -> List<u8>? {
     }
 
     word = try @words.get(fill[index])
+    if fill[index] >= @listed and has_blank(@grid, slot) { return none }
     if not fits(squares, slot, word) { return none }
     for position, at in slot.squares { squares[at] = word[position] }
   }
@@ -99,15 +169,28 @@ fn fits(squares: [u8], slot: Slot, word: [u8]) -> Bool {
   true
 }
 
-// Finds a slot that no word fits even by itself, which is the usual reason for having no fill.
+// The slot has a blank, and no word fits it even by itself.
+spec fn Puzzle.is_hopeless(self, slot: Int) -> Bool {
+  @grid.slots.get(slot) is some(found)
+    and not is_written(@grid, found)
+    and every rank in 0..@words.size { not @can_hold(slot, rank) }
+}
+
+// Finds the first hopeless slot, which is the usual reason for having no fill.
 pub fn Puzzle.hopeless_slot(self) -> read Slot? {
   claim if result is some(named) {
     any slot in 0..@grid.slots.size {
-      @grid.slots[slot] == named and every rank in 0..@words.size { not @can_hold(slot, rank) }
+      @grid.slots[slot] == named
+        and @is_hopeless(slot)
+        and every earlier in 0..slot { not @is_hopeless(earlier) }
     }
+  } else {
+    every slot in 0..@grid.slots.size { not @is_hopeless(slot) }
   }
 
-  @grid.slots.first_where(slot => not @words.any(word => fits(@grid.squares, slot, word)))
+  @grid.slots.first_where(slot => {
+    has_blank(@grid, slot) and not @words[..@listed].any(word => fits(@grid.squares, slot, word))
+  })
 }
 
 // In the first slot where they differ, `a` has the better word. Either may be just a few slots.

@@ -25,6 +25,13 @@ test "each slot needs one word of its length from the list" {
   expect drawn(puzzle, [0, 5]) is none
 }
 
+test "only a written slot can hold an entry that isn't in the list" {
+  puzzle = puzzle_of("ZQ#..#AT#ZQ", "at an", allows_repeats: true)
+  expect puzzle.words == ["AT", "AN", "ZQ"]
+  expect drawn(puzzle, [2, 1, 0, 2]) == "ZQ#AN#AT#ZQ"
+  expect drawn(puzzle, [2, 2, 0, 2]) is none
+}
+
 test "a word fills two slots only if repeats are allowed" {
   expect drawn(puzzle_of(".. .#", words), [0, 0]) is none
   expect drawn(puzzle_of(".. .#", words, allows_repeats: true), [0, 0]) == "ATT#"

@@ -3,8 +3,22 @@
 import ./branches { is_split_of }
 import ./grid
 import ./ledger { Ledger, Outcome }
-import ./puzzle { Fill, Puzzle }
+import ./puzzle { Fill, Puzzle, is_entry }
 import ./search { Budget, Opening, Searcher, is_in_branch, misses_nothing }
+
+// Every entry in a fill is either written in the grid or a word from the list, and none appears
+// twice unless that's allowed. `main.read_puzzle` gives only puzzles whose words are distinct.
+pub proof fn entries_are_written_or_listed(puzzle: Puzzle, fill: Fill) {
+  require puzzle.is_fill(fill), puzzle.words.all_distinct(word => word)
+  claim every slot, rank in fill {
+    is_entry(puzzle.words[rank], puzzle.grid, puzzle.grid.slots[slot])
+      or puzzle.words[..puzzle.listed].has(puzzle.words[rank])
+  }
+
+  claim puzzle.allows_repeats or every slot, rank in fill {
+    every earlier in 0..slot { puzzle.words[fill[earlier]] != puzzle.words[rank] }
+  }
+}
 
 // A search that stays within its budget finds its branch's earliest fill, or that it has none. So
 // the pool's check never refuses a sound worker's fill. `grid.parse` gives only such grids.

@@ -7,11 +7,11 @@ import ./word_list
 
 // Takes rows and words that are separated by spaces.
 pub fn puzzle_of(rows: Str, words: Str, allows_repeats: Bool = false) -> Puzzle {
-  Puzzle {
-    grid: grid.parse(rows.replace(" ", "\n")) catch e { panic("a bad grid: {e}") },
-    words: word_list.parse(words.replace(" ", "\n")) catch e { panic("a bad word: {e}") },
+  Puzzle.new(
+    grid.parse(rows.replace(" ", "\n")) catch e { panic("a bad grid: {e}") },
+    word_list.parse(words.replace(" ", "\n")) catch e { panic("a bad word: {e}") },
     allows_repeats,
-  }
+  )
 }
 
 const shapes: List<Text> = [
@@ -73,7 +73,7 @@ pub fn themed_puzzle(seed: u32) -> Puzzle {
   plain = if rng.below(4) == 0 { long_list_puzzle(seed) } else { random_puzzle(seed) }
   solutions = model.all_solutions(plain)
   solution = rng.choice(solutions)
-  var squares = copy plain.grid.squares, words = copy plain.words
+  var squares = copy plain.grid.squares, words = model.list_of(plain)
   for slot, entry in model.entries_of(plain.grid.width, plain.grid.squares) {
     if rng.below(3) > 0 { continue }
     for position, at in entry.squares {

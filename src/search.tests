@@ -1,6 +1,6 @@
 import random
 import ./model
-import ./samples { long_list_puzzle, puzzle_of, random_puzzle }
+import ./samples { long_list_puzzle, puzzle_of, random_puzzle, themed_puzzle }
 
 const plenty = 1_000_000
 
@@ -31,7 +31,7 @@ test "a branch that's finished with its last placement isn't over budget" {
 }
 
 test "each branch finds the model's earliest fill" (seed: u32) {
-  puzzle = random_puzzle(seed)
+  puzzle = if each(true, false) { random_puzzle(seed) } else { themed_puzzle(seed) }
   searcher = Searcher.new(puzzle)
   fills = model.all_fills(puzzle)
   expect searcher.search([], plenty) == earliest_of(fills)
@@ -62,7 +62,7 @@ test "it agrees with the model when letters are given and the list is long" (see
 }
 
 test "the check of a fill accepts just the model's fills" (seed: u32, slot: u8) {
-  puzzle = random_puzzle(seed)
+  puzzle = if each(true, false) { random_puzzle(seed) } else { themed_puzzle(seed) }
   fills = model.all_fills(puzzle)
   for fill in fills.first_items(5) {
     var changed = copy fill

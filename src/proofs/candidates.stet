@@ -47,10 +47,11 @@ spec fn masked(chunks: [u64], at: Int, kept: u64) -> [u64] {
   if chunks.get(at) is some(chunk) { chunks.with_item_at(at, chunk & kept) } else { chunks }
 }
 
-// The word agrees with the letters that were given in the slot's first few squares.
+// The slot may use the word, which agrees with the letters given in its first few squares.
 spec fn has_givens_before(end: Int, puzzle: Puzzle, slot: Int, rank: Rank) -> Bool {
   puzzle.grid.slots.get(slot) is some(found)
     and puzzle.words.get(rank) is some(word)
+    and (rank < puzzle.listed or is_written(puzzle.grid, found))
     and word.size == found.squares.size
     and every position, at in found.squares {
       position >= end
