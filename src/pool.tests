@@ -93,7 +93,7 @@ test "workers that the machine has no room for don't change the answer" with sce
   })
 }
 
-test "a worker that can't be replaced costs only the branch that it had" with scenarios {
+test "a branch whose worker can't be replaced is retried by a healthy one" with scenarios {
   parts = [
     Part { ending: :no_fill, time: 5s },
     Part { ending: :no_fill, mishaps: [:crash] },
@@ -101,8 +101,7 @@ test "a worker that can't be replaced costs only the branch that it had" with sc
   ]
 
   with_parts_on(Machine { room: 2, dud: :dies_at_once }, parts, () => {
-    expect run_command("grid words -j 2").stdout
-      == printed(2, "Possibly not the earliest fill: 1 earlier branch ran out of retries.")
+    expect run_command("grid words -j 2").stdout == printed(2, earliest)
   })
 }
 

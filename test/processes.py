@@ -2,6 +2,7 @@
 """Runs the built program, $PROGRAM, with real workers that are killed, frozen and interrupted."""
 import os
 import random
+import resource
 import signal
 import string
 import subprocess
@@ -120,6 +121,18 @@ def test_killed_and_frozen_workers_are_replaced():
     assert (code, out) == (3, answer), (code, out, err)
     assert "crashed, retrying" in err and "went silent, retrying" in err, err
     assert not is_worker(frozen)
+
+
+def test_a_killed_worker_that_cannot_be_replaced():
+    command = start(*PLANTED, "-j", "2", "--retries", "1")
+    workers = workers_of(command, 2)
+    wait_for_a_branch(workers[0])
+    wait_for_a_branch(workers[1])
+    resource.prlimit(command.pid, resource.RLIMIT_NOFILE, (3, 3))
+    os.kill(workers[0], signal.SIGKILL)
+    code, out, err = finish(command)
+    assert (code, out) == (3, answer), (code, out, err)
+    assert "couldn't be started" in err, err
 
 
 def test_workers_that_are_killed_and_frozen_as_they_start():
