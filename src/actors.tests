@@ -106,7 +106,7 @@ fn answer_assignments(parts: [Part]) {
   var input = io.stdin()
   _job = input.read_line()
   worker.send(:ready)
-  while input.read_line() is some(line) {
+  while tasks.cancel_when(() => input.read_line(), worker.send_heartbeats) is some(line) {
     branch = json.decode<Assignment>(line).opening[0]
     part = parts[branch]
     mishap = part.mishaps.get(Stage.attempts_at(branch).size)

@@ -282,11 +282,11 @@ type Mishaps = List<Mishap> where it.size <= 3
 type Script = List<(Ending, Pace, Mishaps)> where 2 <= it.size <= 7
 type Workers = Int where 1 <= it <= 5
 
-// Works out from SPEC.md which branch wins, and the exit code, if each branch gets one retry.
-fn expected_answer(parts: [Part]) -> (Size?, Int) {
+// Works out from SPEC.md which branch wins, and the exit code, if one worker stays healthy.
+fn expected_answer(parts: [Part], retries: Int) -> (Size?, Int) {
   var is_in_doubt = false
   for branch, part in parts {
-    if part.mishaps.size > 1 or part.ending is :over_budget {
+    if part.mishaps.size > retries or part.ending is :over_budget {
       is_in_doubt = true
     } else if part.ending is :filled {
       return (branch, if is_in_doubt { 3 } else { 0 })
@@ -301,7 +301,7 @@ test "whatever the workers do, the answer is the model's" (script: Script, worke
   parts = script.map(((ending, pace, mishaps)) => Part { ending, time: pace.time, mishaps })
   with_parts(parts, () => {
     result = run_command("grid words -j {workers} --retries 1 --timeout 1s")
-    (winner, exit_code) = expected_answer(parts)
+    (winner, exit_code) = expected_answer(parts, 1)
     expect result.exit_code == exit_code and result.stdout.lines()[0].to_int() == winner
 
     // Every branch that could matter ran to its end, and no more often than it had to.
@@ -326,9 +326,36 @@ test "however few of the workers the machine can run, the answer is the model's"
   parts = endings.map(((ending, pace)) => Part { ending, time: pace.time })
   with_parts_on(Machine { room, dud }, parts, () => {
     result = run_command("grid words -j {workers} --retries {retries} --timeout 1s")
-    (winner, exit_code) = expected_answer(parts)
+    (winner, exit_code) = expected_answer(parts, retries)
     expect result.exit_code == exit_code and result.stdout.lines()[0].to_int() == winner
     expect not result.stdout.contains("retries")
+  })
+}
+
+type Troubles = List<(Pace, Mishaps)> where 1 <= it.size <= 3
+type Replacements = Size where it <= 2
+
+test "while one worker is healthy, only failures on a branch use up its retries" (
+  troubles: Troubles,
+  others: Pace,
+  replacements: Replacements,
+  dud: Dud,
+  retries: FewRetries,
+) with scenarios {
+  // There's one more worker than will be lost. Only the last branch fills, so none is cancelled.
+  workers = troubles.sum(((_, mishaps)) => min(mishaps.size, retries + 1)) + 1
+  parts = troubles.map(((pace, mishaps)) => Part { ending: :no_fill, time: pace.time, mishaps })
+    + List.filled(workers, Part { ending: :no_fill, time: others.time })
+    + [Part { ending: :filled }]
+
+  with_parts_on(Machine { room: workers + replacements, dud }, parts, () => {
+    result = run_command("grid words -j {workers} --retries {retries} --timeout 1s")
+    (winner, exit_code) = expected_answer(parts, retries)
+    expect result.exit_code == exit_code and result.stdout.lines()[0].to_int() == winner
+    for branch, part in parts {
+      expect Stage.attempts_at(branch).size == min(part.mishaps.size, retries) + 1
+      expect not is_being_searched(branch)
+    }
   })
 }
 
