@@ -3,7 +3,7 @@
 ## Open questions
 - **Should a lone worker's branch pay for a replacement that fails to start?** The ticket lets it off
   only while another worker is running, so with `-j 1` it still costs a retry, even if a worker can
-  be started a moment later.
+  be started a moment later. With several workers it costs nothing, even if they've all just failed.
 - **Can a grid with no blanks run out of budget?** It's its own earliest fill, but the output has to
   stay as it was if every written entry is in the list. Those two clash with `--branches 1` and a
   budget below the number of slots. Here that one case still runs out of budget.
@@ -31,7 +31,8 @@
   with even one blank needs a listed word, even where its crossings would complete it.
 - No entry is repeated without `--allow-repeats`, and written ones count. So one can't fill another
   slot, and a grid with the same entry written twice has no fill.
-- A grid with no blanks is its own earliest fill, repeats aside, even if the list is empty.
+- A grid with no blanks is its own earliest fill, repeats aside, even if the list is empty. It needs
+  no budget, except in the case that's asked about above.
 - Words and grids use A-Z and 0-9, in either case. Any other character is refused with its line, and
   empty lines are skipped.
 - The order of the lines ranks the words. A score after a word, as in `OREO;50`, is ignored, so sort

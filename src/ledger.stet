@@ -8,13 +8,18 @@ pub type Outcome = filled(Fill) | no_fill | over_budget | out_of_retries
 // fill, the counts are of all the branches.
 pub data Answer { fill: Fill?, over_budget: Size, out_of_retries: Size }
 
+// A branch that's been handed out, and how many attempts at it have failed so far.
+pub data Turn { branch: Size, failures: Size }
+
 pub type Ledger {
   pub readonly outcomes: List<Outcome?>,
-  pub readonly started: Size,  // how many branches have been handed out
-  first_filled: Size,          // the number of branches, if none has a fill yet
+  pub readonly started: Size,                     // how many branches have been handed out
+  pub readonly waiting: Map<Size, Size> = Map(),  // the failures of each that's been put back
+  first_filled: Size,                             // the number of branches, if none has a fill yet
 }
   claim @started <= @outcomes.size and @first_filled <= @outcomes.size
   claim every branch in @started..@outcomes.size { @outcomes[branch] is none }
+  claim every branch, _ in @waiting { branch < @started and @outcomes[branch] is none }
   claim every branch in 0..@first_filled { not has_fill(@outcomes[branch]) }
   claim @first_filled == @outcomes.size or has_fill(@outcomes[@first_filled])
 
@@ -25,7 +30,7 @@ spec fn has_fill_before(outcomes: [Outcome?], branch: Int) -> Bool {
 }
 
 pub fn Ledger.new(branch_count: Size) -> Ledger {
-  claim result.outcomes.size == branch_count and result.started == 0
+  claim result.outcomes.size == branch_count and result.started == 0 and result.waiting.is_empty()
 
   Ledger { outcomes: List.filled(branch_count, none), started: 0, first_filled: branch_count }
 }
@@ -38,38 +43,90 @@ pub fn Ledger.is_beaten(self, branch: Size) -> Bool {
   @first_filled < branch
 }
 
-// Says whether a branch that isn't beaten has yet to be handed out.
-pub fn Ledger.has_next(self) -> Bool {
-  claim result == (@started < @outcomes.size and not has_fill_before(@outcomes, @started))
-
-  @started < @outcomes.size and not @is_beaten(@started)
+// The branch has never been handed out, or has been put back.
+spec fn Ledger.needs_worker(self, branch: Size) -> Bool {
+  @started <= branch < @outcomes.size or @waiting.has(branch)
 }
 
-// Hands out each branch once, in order, until the rest are beaten.
-pub fn Ledger.start_next(edit self) -> Size? {
-  claim (result is none) == old (@started == @outcomes.size or has_fill_before(@outcomes, @started))
-  claim if result is some(branch) {
-    branch == old @started and @started == branch + 1
-  } else {
-    @started == old @started
+// Returns the earliest branch that needs a worker, or the number of branches if none does.
+fn Ledger.first_in_line(self) -> Size {
+  claim result == @outcomes.size or @needs_worker(result)
+  claim result <= @started and every earlier in 0..result { not @needs_worker(earlier) }
+
+  @waiting.keys().min() else @started
+}
+
+// Says whether a branch that isn't beaten needs a worker.
+pub fn Ledger.has_next(self) -> Bool {
+  claim result == any branch in 0..@outcomes.size {
+    @needs_worker(branch) and not has_fill_before(@outcomes, branch)
+  }
+
+  first = @first_in_line()
+  first < @outcomes.size and not @is_beaten(first)
+}
+
+// Hands out the earliest branch that needs a worker, unless it's beaten.
+pub fn Ledger.start_next(edit self) -> Turn? {
+  claim (result is not none) == (old self).has_next()
+  claim if result is some(turn) {
+    (old self).needs_worker(turn.branch)
+      and not has_fill_before(@outcomes, turn.branch)
+      and (every earlier in 0..turn.branch { not (old self).needs_worker(earlier) })
+      and turn.failures == ((old @waiting).get(turn.branch) else 0)
+  }
+
+  // It isn't handed out again unless it's put back, and no other branch loses its place or count.
+  claim every branch in 0..@outcomes.size {
+    if result?.branch == branch {
+      not @needs_worker(branch)
+    } else {
+      @needs_worker(branch) == (old self).needs_worker(branch)
+        and @waiting.get(branch) == (old @waiting).get(branch)
+    }
   }
 
   claim @outcomes == old @outcomes
 
   if not @has_next() { return none }
-  @started += 1
-  @started - 1
+  branch = @first_in_line()
+  if branch == @started { @started += 1 }
+  Turn { branch, failures: @waiting.swap_remove(branch) else 0 }
+}
+
+// Leaves a branch for the next worker that's free.
+pub fn Ledger.put_back(edit self, turn: Turn) {
+  require turn.branch < @started, @outcomes[turn.branch] is none, not @waiting.has(turn.branch)
+  claim @outcomes == old @outcomes and @started == old @started
+  claim every branch in 0..@outcomes.size {
+    @waiting.get(branch)
+      == if branch == turn.branch { some(turn.failures) } else { (old @waiting).get(branch) }
+  }
+
+  @waiting[turn.branch] = turn.failures
 }
 
 pub fn Ledger.record(edit self, branch: Size, take outcome: Outcome) {
-  require branch < @started, @outcomes[branch] is none
+  require branch < @started, @outcomes[branch] is none, not @waiting.has(branch)
   claim @outcomes.size == old @outcomes.size and @started == old @started
+  claim identical(@waiting, old @waiting)
   claim every other in 0..@outcomes.size {
     @outcomes[other] == if other == branch { some(old outcome) } else { (old @outcomes)[other] }
   }
 
   if outcome is :filled(_) { @first_filled = min(@first_filled, branch) }
   @outcomes[branch] = outcome
+}
+
+// Says whether every branch has ended or is beaten.
+pub fn Ledger.has_answer(self) -> Bool {
+  claim result == every branch in 0..@outcomes.size {
+    @outcomes[branch] is not none or has_fill_before(@outcomes, branch)
+  }
+
+  // It's asked after every branch, and until the last few the first test saves a pass over them
+  // all.
+  not @has_next() and @outcomes[..@first_filled].all(outcome => outcome is not none)
 }
 
 // Returns none while a branch that isn't beaten has yet to end.
@@ -91,8 +148,8 @@ pub fn Ledger.answer(self) -> Answer? {
     answer.fill is none and counts_match(answer, @outcomes)
   }
 
+  if not @has_answer() { return none }
   earlier = @outcomes[..@first_filled]
-  if earlier.any(outcome => outcome is none) { return none }
   Answer {
     fill: if @outcomes.get(@first_filled) is some(some(:filled(fill))) { fill } else { none },
     over_budget: earlier.count(outcome => outcome is some(:over_budget)),

@@ -3,7 +3,7 @@ import random
 // Returns a ledger in which every branch has been handed out.
 fn all_started(branch_count: Size) -> Ledger {
   var ledger = Ledger.new(branch_count)
-  for branch in 0..branch_count { expect ledger.start_next() == branch }
+  for branch in 0..branch_count { expect ledger.start_next()?.branch == branch }
   ledger
 }
 
@@ -18,9 +18,19 @@ test "a fill beats only later branches, and waits for the earlier ones" {
 
 test "no branch is started once it's beaten" {
   var ledger = Ledger.new(3)
-  expect ledger.start_next() == 0
+  expect ledger.start_next()?.branch == 0
   ledger.record(0, :filled([3]))
   expect ledger.start_next() is none
+}
+
+test "branches that are put back come first, earliest first, with their failures" {
+  var ledger = Ledger.new(3)
+  for branch in 0..2 { expect ledger.start_next() == Turn { branch, failures: 0 } }
+  ledger.put_back(Turn { branch: 1, failures: 1 })
+  ledger.put_back(Turn { branch: 0, failures: 2 })
+  expect ledger.start_next() == Turn { branch: 0, failures: 2 }
+  expect ledger.start_next() == Turn { branch: 1, failures: 1 }
+  expect ledger.start_next() == Turn { branch: 2, failures: 0 }
 }
 
 test "only branches before the fill put it in doubt" {
@@ -41,7 +51,7 @@ test "branches that end in any order give the answer of one worker" (
   seed: u32,
 ) {
   var alone = Ledger.new(outcomes.size)
-  while alone.start_next() is some(branch) { alone.record(branch, outcomes[branch]) }
+  while alone.start_next() is some(turn) { alone.record(turn.branch, outcomes[turn.branch]) }
 
   var together = all_started(outcomes.size), order = List.filled_by(outcomes.size, i => i)
   var rng = random.new(seed)

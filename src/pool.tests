@@ -105,6 +105,102 @@ test "a branch whose worker can't be replaced is retried by a healthy one" with 
   })
 }
 
+fn began(branch: Size, attempt: Size) -> MonotonicTime { Stage.attempts_at(branch)[attempt].began }
+
+test "the next worker to be free retries a branch, ahead of any later one" with scenarios {
+  parts = [
+    Part { ending: :no_fill, time: 5s },
+    Part { ending: :no_fill, time: 2s, mishaps: [:crash] },
+    Part { ending: :no_fill, time: 1s, mishaps: [:crash] },
+    Part { ending: :filled },
+  ]
+
+  with_parts_on(Machine { room: 3, dud: each(Dud.all) }, parts, () => {
+    (result, time) = timed_run("-j 3 --retries 1 --timeout 1h")
+    expect result.stdout == printed(3, earliest) and time < 9s
+    expect began(1, 1) < began(2, 1) < began(3, 0)
+  })
+}
+
+test "a worker that has run out of branches stays to retry one" with scenarios {
+  parts = [
+    Part { ending: :filled, time: 1m, mishaps: [each(Mishap.all)] },
+    Part { ending: each(Ending.all) },
+  ]
+
+  with_parts_on(Machine { room: 2, dud: each(Dud.all) }, parts, () => {
+    expect run_command("grid words -j 2 --retries 1").stdout == printed(0, earliest)
+  })
+}
+
+test "a worker that's lost while it has no branch costs none a retry" with scenarios {
+  idle = Part { ending: :no_fill, time: 100ms }
+  parts = [Part { ending: :filled, time: 2s, mishaps: [:crash] }, idle, idle]
+  with_parts_on(Machine { room: 3, dud: :dies_at_once }, parts, () => {
+    process = start_command("grid words -j 3 --retries 1")
+    wait(1s)
+    process_with_pid(Stage.attempts_at(each(1, 2))[0].pid).signal(each(unix.SignalKind.kill, :stop))
+    expect process.wait_for_exit(5s) == 0 and process.stdout() == printed(0, earliest)
+  })
+}
+
+test "the count of retries and the pauses follow a branch from worker to worker" with scenarios {
+  idle = Part { ending: :no_fill, time: 1s }
+  parts = [Part { ending: :filled, time: 2s, mishaps: List.filled(3, :crash) }, idle, idle, idle]
+  with_parts_on(Machine { room: 4, dud: :dies_at_once }, parts, () => {
+    result = run_command("grid words -j 4 --retries 2")
+    expect result.stdout
+      == "No fill was found, but there may be one: 1 branch ran out of retries.\n"
+    expect result.stderr.lines().filter(line => line.contains("branch")) == [
+      "gridfill: branch 1: a worker crashed, retrying in 100ms",
+      "gridfill: branch 1: a worker crashed, retrying in 200ms",
+      "gridfill: branch 1: a worker crashed, and there are no retries left",
+    ]
+
+    expect began(0, 1) - began(0, 0) >= 2100ms and began(0, 2) - began(0, 1) >= 2200ms
+  })
+}
+
+test "a branch that's waiting for a worker is dropped if a fill beats it" with scenarios {
+  parts = [Part { ending: :filled, time: 5s }, Part { ending: :filled, mishaps: [:crash] }]
+  with_parts_on(Machine { room: 2, dud: each(Dud.all) }, parts, () => {
+    (result, time) = timed_run("-j 2")
+    expect result.stdout == printed(0, earliest) and time < 6s
+    expect Stage.attempts_at(1).size == 1
+  })
+}
+
+test "an interrupt ends a branch's wait for a worker, and a worker's for a branch" with scenarios {
+  parts = [
+    Part { ending: :filled, time: 1h },
+    Part { ending: :no_fill, time: 1s, mishaps: List.filled(each(0, 1), :crash) },
+  ]
+
+  with_parts_on(Machine { room: 2, dud: each(Dud.all) }, parts, () => {
+    process = start_command("grid words -j 2")
+    wait(5s)
+    logged = process.stderr()
+    process.signal(:int)
+    expect process.wait_for_exit(500ms) == 130
+    expect process.stdout() == "" and process.stderr() == logged + "gridfill: interrupted\n"
+    expect not is_being_searched(0) and not is_being_searched(1)
+  })
+}
+
+test "with no worker left, the answer is in doubt, or there's none if a branch wasn't begun"
+    with scenarios {
+  workers = each(1, 2)
+  (branches, exit_code) = each((workers, 4), (workers + 1, 5))
+  parts = List.filled(branches, Part { ending: :filled, time: 1s, mishaps: [:crash] })
+  with_parts_on(Machine { room: workers, dud: each(Dud.all) }, parts, () => {
+    result = run_command("grid words -j {workers} --timeout 1s")
+    lost = workers.with_noun("branch", "branches")
+    in_doubt = "No fill was found, but there may be one: {lost} ran out of retries.\n"
+    expect result.exit_code == exit_code
+    expect result.stdout == if exit_code == 4 { in_doubt } else { "" }
+  })
+}
+
 test "if the workers crowd each other out, one alone does the work" with scenarios {
   with_parts([Part { ending: :no_fill }, Part { ending: :filled }], () => {
     for _ in 0..2 {
@@ -119,7 +215,7 @@ test "if the workers crowd each other out, one alone does the work" with scenari
 }
 
 test "the answer doesn't wait for a worker that hangs before it has a branch" with scenarios {
-  // Either the last branch is taken, or a fill beats it.
+  // Either the last branch ends, or a fill beats it.
   parts = [Part { ending: each(Ending.no_fill, :filled), time: 1s }, Part { ending: :no_fill }]
   with_parts_on(Machine { room: 1, dud: :hangs }, parts, () => {
     (result, time) = timed_run("-j 2 --timeout 1h")
@@ -192,7 +288,7 @@ test "a replacement is timed out as soon as the first worker was" with scenarios
   })
 }
 
-test "a replacement that can't be started counts as a failed attempt" with scenarios {
+test "a lone worker's replacement that can't be started counts as a failed attempt" with scenarios {
   with_parts(
     [Part { ending: :filled, time: 1s, mishaps: [:crash] }, Part { ending: :filled }],
     () => {

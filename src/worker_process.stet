@@ -86,6 +86,11 @@ pub fn WorkerProcess.search(edit self, opening: Opening) -> Finding {
   finding
 }
 
+// Waits for a sign of life from a worker that has no branch. It fails as `search` does.
+pub fn WorkerProcess.await_heartbeat(edit self) {
+  if @receive() is not :heartbeat { fail Fault.bad_reply }
+}
+
 // Returns once the process is gone. It has nothing to save, and a frozen one would ignore SIGTERM.
 pub fn WorkerProcess.stop(take self) { _ = exec.stop(@child, :kill, 0s) }
 
