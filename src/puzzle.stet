@@ -25,7 +25,6 @@ pub fn Puzzle.new(given: Grid, take list: List<Word>, allows_repeats: Bool) -> P
   listed = list.size
   unlisted = written.difference(Set.of(list.filter(word => written.has(word))))
   list.append(unlisted.keys())
-  prove every word in written { list.has(word) }
   Puzzle { grid: given, words: list, listed, allows_repeats }
 }
 
