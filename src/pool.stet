@@ -78,6 +78,13 @@ fn Work.share_out(self, workers: Int) {
 
 // With no worker left, the branches that are waiting for a retry will never get it.
 fn give_up_on_retries() {
+  claim before Branches.record(branch, outcome) {
+    outcome is :out_of_retries
+      and last Branches.start_next returned some(given)
+      and given.branch == branch
+      and given.failures > 0
+  }
+
   while not tasks.is_canceled() and Branches.start_next() is some(turn) and turn.failures > 0 {
     Log.line("gridfill: branch {turn.branch + 1}: there's no worker left to retry it")
     Branches.record(turn.branch, :out_of_retries)

@@ -192,6 +192,13 @@ def test_a_sunday_grid_with_a_million_words():
     assert [[c == "#" for c in row] for row in filled] == [[c == "#" for c in row] for row in grid]
     assert set(entries) <= set(words) and len(set(entries)) == len(entries)
 
+    # With every third row of that fill written in, and none of their entries in the list.
+    themed = [filled[y] if y % 3 == 0 else row for y, row in enumerate(grid)]
+    theme = {entry for row in filled[::3] for entry in row.split("#")}
+    save("themed", themed)
+    save("million", [word for word in words if word not in theme])
+    assert finish(start("themed", "million", "-j", "2")) == (0, out, "")
+
 
 for name, test in list(globals().items()):
     if name.startswith("test_"):
