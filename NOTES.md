@@ -1,12 +1,7 @@
 # Notes
 
 ## Open questions
-- **Should a lone worker's branch pay for a replacement that fails to start?** The ticket lets it off
-  only while another worker is running, so with `-j 1` it still costs a retry, even if a worker can
-  be started a moment later. With several workers it costs nothing, even if they've all just failed.
-- **Can a grid with no blanks run out of budget?** It's its own earliest fill, but the output has to
-  stay as it was if every written entry is in the list. Those two clash with `--branches 1` and a
-  budget below the number of slots. Here that one case still runs out of budget.
+None.
 
 ## Rules that must always hold
 1. A printed fill is a real one: every entry is either one that I wrote in whole or a word from my
@@ -14,7 +9,7 @@
    and blocks are kept.
 2. Unless the fill is marked, no fill comes earlier. It's marked exactly when an earlier branch ran
    out of budget or retries, and I'm told that there's no fill only if every branch was searched.
-3. I get the same answer however many workers run, and whichever finishes first.
+3. With any options, I get the same answer however many workers run, and whichever finishes first.
 4. A branch is cancelled only when a fill that's been found beats everything it could produce.
 5. No attempt at a branch places more words than the budget allows.
 6. A worker that crashes or goes silent can't hang the search, and its branch is tried again until
@@ -22,6 +17,9 @@
 7. When the command ends, even by an interrupt, none of its workers is left running.
 8. While any worker is running, a branch runs out of retries only when workers have failed on that
    very branch once more than `--retries`.
+9. No slot with a blank gets a word that scores below `--min-score`.
+10. If I'm told that no fill is cleaner, no fill has a higher floor. A fill's *floor* is the lowest
+    score among its entries that aren't written.
 
 ## Other rules
 - A slot is a run of two or more squares. A blank that's in no slot is refused, as is a grid with no
@@ -31,18 +29,34 @@
   with even one blank needs a listed word, even where its crossings would complete it.
 - No entry is repeated without `--allow-repeats`, and written ones count. So one can't fill another
   slot, and a grid with the same entry written twice has no fill.
-- A grid with no blanks is its own earliest fill, repeats aside, even if the list is empty. It needs
-  no budget, except in the case that's asked about above.
+- A grid with no blanks is its own earliest fill, repeats aside, even if the list is empty. It never
+  runs out of budget, even if all its entries are listed.
 - Words and grids use A-Z and 0-9, in either case. Any other character is refused with its line, and
   empty lines are skipped.
-- The order of the lines ranks the words. A score after a word, as in `OREO;50`, is ignored, so sort
-  the list first. So is a note after the score, as in `OREO;50;a cookie`. A score that isn't a number
-  is refused with its line, as is a note with a `;` or a CR in it, since either may be two lines that
-  have run together.
-- A word that's listed twice keeps its first place.
+- The order of the lines ranks the words, unless there's `--by-score`. A score after a word, as in
+  `OREO;50`, is ignored without a *score option*: `--by-score`, `--min-score` or `--cleanest`. A note
+  after the score, as in `OREO;50;a cookie`, is always ignored. A score that isn't a number is refused
+  with its line, as is a note with a `;` or a CR in it, since either may be two lines that have run
+  together.
+- With a score option, every line that isn't empty needs a score of one to nine digits, even if its
+  word is a repeat or would be left out. Spaces around the score don't count.
+- A word that's listed twice has its first line's place and score, even if that score is too low.
+- `--by-score` ranks the highest score first, and equal scores in the order of their lines.
+  `--min-score` leaves out the words that score less, but a written entry stands whatever it scores,
+  and still counts as a repeat. The fill and its mark are those of a list that's been sorted and cut
+  by hand, on any budget.
+- `--cleanest` searches again with `--min-score` one above the last fill's floor, until a search finds
+  no fill. Each search has the whole budget and retries, and its own workers. If the first finds no
+  fill, that's the answer. Otherwise the last fill is printed with its own search's verdict, and a
+  line on whether any is cleaner. The exit code is 3 if either is in doubt.
+- With a score option, each entry is shown with its score, or as `written`. Above the verdict go the
+  lowest score, the first slot that has it, and the average, to one place with halves rounded up.
+  Written entries count in neither, and a repeated word counts once for each slot.
 - If there's no fill, the last line names the first slot with a blank that no word in the list fits,
-  if there is one. It never names a written entry.
-- Only a branch has a limit, and no progress is shown.
+  if there is one. It never names a written entry. With `--min-score`, even of 0, it says that "no
+  word scoring 50 or more" fits.
+- Only a branch has a limit. The only progress that's shown is with `--cleanest`, which logs the floor
+  of each search's fill on standard error.
 - Every word that's put in a slot after the branch's opening counts toward the budget, even if it
   was the only choice, is a written entry or is taken back. A retry starts the branch again, with its
   whole budget.
@@ -66,6 +80,8 @@
   Ctrl-Z pauses only the command, which costs nothing, but the workers go on to the end of their
   branches.
 - SIGINT, SIGTERM and SIGHUP all count as an interrupt. No fill is printed, not even the best so far,
-  and the command ends by that signal.
+  and the command ends by that signal. It says "interrupted" only if it had to stop a search, and not
+  while it's preparing one. Nor is a fill printed if any search of `--cleanest` is left with no worker
+  and no answer.
 - `gridfill --worker` is how the command starts its workers, and isn't meant for people. It trusts
   the job that it's sent.
