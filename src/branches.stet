@@ -22,8 +22,8 @@ pub fn split(puzzle: Puzzle, wanted: Int) -> List<Opening> {
   claim terminates
 
   // A grid with no blanks has only one branch. Asking for two puts its whole fill in the opening,
-  // where it needs no budget. NOTES.md says why that's only done if an entry isn't in the list.
-  is_own_fill = puzzle.listed < puzzle.words.size and not puzzle.grid.squares.has(grid.blank)
+  // where it needs no budget.
+  is_own_fill = not puzzle.grid.squares.has(grid.blank)
   enough = if is_own_fill { max(wanted, 2) } else { wanted }
 
   searcher = Searcher.new(puzzle)

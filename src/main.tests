@@ -101,15 +101,15 @@ test "a branch's search goes on past a written entry" with scenarios {
   })
 }
 
-test "a grid with no blanks is its own fill, even if the list is empty" with scenarios {
-  with_files("ZQ QZ", "", () => {
+test "a grid with no blanks is its own fill on any budget, whatever the list has" with scenarios {
+  with_files("ZQ QZ", each("", "zq", "qz zq"), () => {
     expect run_command("grid words --allow-repeats {each("", "--branches 1 --budget 1")}")
       == earliest("ZQ QZ", ["1-Across ZQ", "1-Down ZQ", "2-Down QZ", "3-Across QZ"])
   })
 }
 
 test "a written entry that's in the list counts toward the budget" with scenarios {
-  with_files(each("..#AT", "AN#AT"), "at an", () => {
+  with_files("..#AT", "at an", () => {
     expect run_command("grid words --branches 1 --budget 2").exit_code == 0
     expect run_command("grid words --branches 1 --budget 1").exit_code == 4
   })
