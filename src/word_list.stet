@@ -6,7 +6,12 @@ pub type Rank = Size
 
 pub type Word = Text where it.bytes.all(grid.is_letter)
 
-pub type ListError = bad_word(line: Int) | bad_score(line: Int)
+const max_score_digits = 9
+pub type Score = Size where it <= 999_999_999
+
+pub data ScoredWord { word: Word, score: Score }
+
+pub type ListError = bad_word(line: Int) | bad_score(line: Int) | no_score(line: Int)
 
 ListError is Shown {
   fn text(self) -> LogLine {
@@ -14,6 +19,7 @@ ListError is Shown {
       :bad_word(line) => "line {line}: a word can only have A-Z and 0-9"
       :bad_score(line) =>
         "line {line}: expected one word on a line, as in OREO;50 or OREO;50;a note"
+      :no_score(line) => "line {line}: expected a score of one to nine digits, as in OREO;50"
     }
   }
 }
@@ -39,19 +45,42 @@ pub fn parse(text: Str) -> List<Word> {
     invariant words.items().map(entry => entry.key.bytes) == words_on(text.lines()[..index])
 
     if line.is_blank() { continue }
-
-    // Published lists have lines such as "OREO;50". Only the order of the lines ranks the words.
-    (before_score, rest) = line.cut(';')
-    word = before_score.trim().upper_ascii()
-    if word.is_empty() or not word.bytes.all(grid.is_letter) { fail ListError.bad_word(index + 1) }
-    if not is_score_and_note(rest else "") { fail ListError.bad_score(index + 1) }
+    (word, _) = split_line(line, index + 1)
     words.add(word)
   }
 
   words.keys()
 }
 
-// What follows a word is ignored, so it mustn't be able to hide the next entry.
+// Like `parse`, but every line needs a score. A word that's listed twice keeps its first one.
+pub fn parse_scored(text: Str) -> List<ScoredWord> {
+  var seen = Set<Word>(), list = List<ScoredWord>()
+  for index, line in text.lines() {
+    if line.is_blank() { continue }
+    (word, digits) = split_line(line, index + 1)
+    score = parse_score(digits) else fail ListError.no_score(index + 1)
+    if seen.add(word) { list.push(ScoredWord { word, score }) }
+  }
+
+  list
+}
+
+// Returns the word and the text of the score, from a line such as "OREO", "OREO;50" or
+// "OREO;50;a note".
+fn split_line(line: Str, line_number: Int) -> (Word, Str) {
+  (before_score, rest) = line.cut(';')
+  word = before_score.trim().upper_ascii()
+  if word.is_empty() or not word.bytes.all(grid.is_letter) { fail ListError.bad_word(line_number) }
+  if not is_score_and_note(rest else "") { fail ListError.bad_score(line_number) }
+  (word, (rest else "").cut(';').0.trim())
+}
+
+fn parse_score(digits: Str) -> Score? {
+  if digits.size > max_score_digits { return none }
+  Score.of(try digits.parse_digits(10))
+}
+
+// What follows a word may be ignored, so it mustn't be able to hide the next entry.
 fn is_score_and_note(text: Str) -> Bool {
   (score, note) = text.trim().cut(';')
   score.trim().bytes.all(byte => byte is '0'..='9' | '+' | '-' | '.')

@@ -15,3 +15,31 @@ test "whatever comes between its entries, a list is refused or loses no word" (o
   words = parse(list_with(between, each("", ";", ";a note"))) catch _ { return }
   for (listed, _) in entries { expect words.any(word => word.ends_with(listed)) }
 }
+
+fn scored(text: Str) -> List<Text> {
+  parse_scored(text).map(entry => "{entry.word} {entry.score}")
+}
+
+test "a score has one to nine digits, and may have spaces around it and a note after it" {
+  expect scored("") == []
+  expect scored("at;0\r\n \n an ; 045 \nto;999999999;a note\nno;000000007;")
+    == ["AT 0", "AN 45", "TO 999999999", "NO 7"]
+}
+
+test "a word that's listed twice has its first line's place and score" {
+  expect scored("at;10\nan;20\nAT;30\nto;5\nan;1") == ["AT 10", "AN 20", "TO 5"]
+}
+
+test "a line with no such score is refused, even if its word is a repeat" {
+  rest = each("", ";", "; ", ";;50", ";-7", ";+7", ";2.5", ";5.", ";1000000000", ";0000000001")
+  text = "at;50\n\n{each("an", "at")}{rest}\nit's;50"
+  expect parse_scored(text) fails :no_score(3)
+  expect parse(text) fails :bad_word(4)
+}
+
+test "what's refused without scores is refused with them" {
+  expect parse_scored("at;50\nit's;50") fails :bad_word(2)
+  expect parse_scored(each("at;50an;40", "at;5 0", "at;50;hot\ran", "at;50;a;40")) fails :bad_score(
+    1
+  )
+}
