@@ -7,11 +7,12 @@ import io
 import sockets
 import system
 import ./branches
-import ./grid
+import ./grid { Grid }
 import ./ledger { Answer }
 import ./pool
 import ./puzzle { Puzzle }
 import ./report
+import ./scores { Inputs, ScoredPuzzle }
 import ./search { Budget }
 import ./word_list
 import ./worker
@@ -26,6 +27,7 @@ data Options {
   timeout: Timeout = 10s,     // how long a worker may be silent
   retries: pool.Retries = 3,  // how often to retry a branch whose worker fails
   allow_repeats: Bool,        // let one word fill several slots
+  by_score: Bool,             // rank the words by their scores, as in OREO;50, highest first
 }
 
 Options is cli.Cli { grid as "GRID", words as "WORDS", workers as "-j --workers" }
@@ -53,6 +55,17 @@ fn read_text(file: cli.File) -> Text {
   text.trim_prefix("\u{feff}")
 }
 
+// Returns the grid, and the text of the list.
+fn read_files(options: Options) -> (Grid, Text) {
+  grid_text = read_text(options.grid)
+  words_text = read_text(options.words)
+  given = grid.parse(grid_text) catch e {
+    fail Failure { exit_code: bad_input, message: "{options.grid}: {e}" }
+  }
+
+  (given, words_text)
+}
+
 fn read_puzzle(options: Options) -> Puzzle {
   claim if succeeds {
     grid.only_cross(result.grid.slots) and result.words.all_distinct(word => word)
@@ -63,12 +76,7 @@ fn read_puzzle(options: Options) -> Puzzle {
     last word_list.parse returned parsed and result.words[..result.listed] == parsed
   }
 
-  grid_text = read_text(options.grid)
-  words_text = read_text(options.words)
-  given = grid.parse(grid_text) catch e {
-    fail Failure { exit_code: bad_input, message: "{options.grid}: {e}" }
-  }
-
+  (given, words_text) = read_files(options)
   list = word_list.parse(words_text) catch e {
     fail Failure { exit_code: bad_input, message: "{options.words}: {e}" }
   }
@@ -76,35 +84,34 @@ fn read_puzzle(options: Options) -> Puzzle {
   Puzzle.new(given, list, options.allow_repeats)
 }
 
-fn run(options: Options) -> u8 {
+fn read_with_scores(options: Options) -> Inputs {
+  (given, words_text) = read_files(options)
+  var list = word_list.parse_scored(words_text) catch e {
+    fail Failure { exit_code: bad_input, message: "{options.words}: {e}" }
+  }
+
+  if options.by_score { scores.rank_by_score(edit list) }
+  Inputs { grid: given, list, allows_repeats: options.allow_repeats }
+}
+
+// Makes one whole search. It fails if it's interrupted or left with no worker.
+fn find_answer(puzzle: Puzzle, options: Options) -> Answer {
   // The number of workers has no say in the branches or their limits, which decide the answer.
   claim before pool.find_answer(searched, openings, settings) {
-    (last read_puzzle returned given and identical(given, searched))
+    identical(searched, puzzle)
       and openings == branches.split(searched, options.branches)
       and settings.budget == options.budget
       and settings.retries == options.retries
       and settings.timeout == options.timeout
   }
 
-  // It prints the pool's answer, once, and exits with that answer's code.
-  claim never uses Stdout except [io.write_stdout]
-  claim io.write_stdout.calls.size <= 1
-  claim before io.write_stdout(printed) {
-    any pool.find_answer(searched, _, _) returned some(answer) {
-      printed == report.text(searched, answer)
-    }
-  }
-
-  // It prints nothing after an interrupt, even one that came just as the answer was found.
-  claim before io.write_stdout(_) { last sockets.until_signal<Answer?> returned (_, none) }
-
   claim if succeeds {
-    any pool.find_answer(_, _, _) returned some(answer) {
-      result == report.verdict(answer).exit_code
-    }
+    last pool.find_answer returned some(answer) and answer == result
   }
 
-  puzzle = read_puzzle(options)
+  // There's no answer after an interrupt, even one that came just as the answer was found.
+  claim if succeeds { last sockets.until_signal<Answer?> returned (_, none) }
+
   openings = branches.split(puzzle, options.branches)
   settings = pool.Settings {
     workers: options.workers else cores.count(),
@@ -123,13 +130,49 @@ fn run(options: Options) -> u8 {
     fail Failure { exit_code: signal.exit_code(), message: "interrupted" }
   }
 
-  answer = found
-    else fail Failure { exit_code: broke_down, message: "there's no worker to search with" }
-  io.write_stdout(report.text(puzzle, answer)) catch e {
+  found else fail Failure { exit_code: broke_down, message: "there's no worker to search with" }
+}
+
+fn print(text: Str) {
+  io.write_stdout(text) catch e {
     fail Failure { exit_code: broke_down, message: "the output is incomplete: {e}" }
   }
+}
 
+fn run_without_scores(options: Options) -> u8 {
+  claim before find_answer(searched, limits) {
+    (last read_puzzle returned given and identical(given, searched)) and identical(limits, options)
+  }
+
+  // It prints the search's answer, and exits with that answer's code.
+  claim before io.write_stdout(printed) {
+    any find_answer(searched, _) returned answer { printed == report.text(searched, answer) }
+  }
+
+  claim if succeeds {
+    any find_answer(_, _) returned answer { result == report.verdict(answer).exit_code }
+  }
+
+  puzzle = read_puzzle(options)
+  answer = find_answer(puzzle, options)
+  print(report.text(puzzle, answer))
   report.verdict(answer).exit_code
+}
+
+fn run_with_scores(options: Options) -> u8 {
+  scored = ScoredPuzzle.new(read_with_scores(options))
+  answer = find_answer(scored.puzzle, options)
+  print(report.scored_text(scored, answer))
+  report.verdict(answer).exit_code
+}
+
+fn run(options: Options) -> u8 {
+  // It prints once at most, and never after an interrupt.
+  claim never uses Stdout except [io.write_stdout]
+  claim io.write_stdout.calls.size <= 1
+  claim before io.write_stdout(_) { last sockets.until_signal<Answer?> returned (_, none) }
+
+  if options.by_score { run_with_scores(options) } else { run_without_scores(options) }
 }
 
 fn run_as_worker() -> u8 {

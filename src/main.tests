@@ -43,11 +43,15 @@ test "a word is repeated only if that's allowed" with scenarios {
   })
 }
 
-// What the command prints for an earliest fill. Its rows have spaces between them here.
+// What the command prints for a fill. Its rows have spaces between them here.
+fn fill_text(rows: Str, entries: [Str], last_lines: [Str]) -> Text {
+  "{rows.replace(" ", "\n")}\n\n{entries.join("\n")}\n\n{last_lines.join("\n")}\n"
+}
+
+const is_earliest = "This is the earliest fill."
+
 fn earliest(rows: Str, entries: [Str]) -> CommandResult {
-  CommandResult {
-    stdout: "{rows.replace(" ", "\n")}\n\n{entries.join("\n")}\n\nThis is the earliest fill.\n",
-  }
+  CommandResult { stdout: fill_text(rows, entries, [is_earliest]) }
 }
 
 fn no_fill(line: Str) -> CommandResult { CommandResult { exit_code: 1, stdout: "{line}\n" } }
@@ -231,6 +235,29 @@ test "output that's lost is reported" with scenarios {
     process = start_command("grid words")
     process.close_output()
     expect process.wait_for_exit(1m) == 5
+  })
+}
+
+test "--by-score ranks by each word's first score, and then by its line" with scenarios {
+  with_files(".. ..", "ah;30 am;40 as;60 at;60 ha;50 ma;50 so;045 to;50 ah;99", () => {
+    expect run_command("grid words --by-score -j 3") == CommandResult {
+      stdout: fill_text(
+        "AS TO",
+        ["1-Across AS 60", "1-Down AT 60", "2-Down SO 45", "3-Across TO 50"],
+        ["Lowest score 45 at 2-Down, average 53.8.", is_earliest],
+      ),
+    }
+
+    expect run_command("grid words")
+      == earliest("AH MA", ["1-Across AH", "1-Down AM", "2-Down HA", "3-Across MA"])
+  })
+}
+
+test "a score option needs a score on every line" with scenarios {
+  with_files("..", "at;50  at an;50", () => {
+    expect run_command("grid words --by-score")
+      == refusal("words: line 3: expected a score of one to nine digits, as in OREO;50")
+    expect run_command("grid words") == earliest("AT", ["1-Across AT"])
   })
 }
 

@@ -1,6 +1,7 @@
 // Words the answer. Nothing here may depend on timing, such as a count of cancelled branches.
 import ./ledger { Answer }
 import ./puzzle { Fill, Puzzle }
+import ./scores { ScoredPuzzle }
 
 pub table Verdict | exit_code: u8 | headline: Str {
   earliest        | 0             | "This is the earliest fill"
@@ -25,19 +26,48 @@ pub fn text(puzzle: Puzzle, answer: Answer) -> Text {
   // It would panic sooner than show anything else.
   claim if answer.fill is some(fill) { puzzle.is_fill(fill) }
 
-  shown = if answer.fill is some(fill) { show_fill(puzzle, fill) } else { "" }
-  reasons = reasons_for(puzzle, answer)
-  explanation = if reasons.is_empty() { "" } else { ": {reasons.join(", and ")}" }
-  "{shown}{verdict(answer).headline}{explanation}.\n"
+  shown = if answer.fill is some(fill) { show_fill(puzzle, fill, _ => "") } else { "" }
+  shown + verdict_line(puzzle, answer)
 }
 
-fn show_fill(puzzle: Puzzle, fill: Fill) -> Text {
+// The same, with the fill's scores.
+pub fn scored_text(scored: ScoredPuzzle, answer: Answer) -> Text {
+  claim if answer.fill is some(fill) { scored.puzzle.is_fill(fill) }
+
+  shown = if answer.fill is some(fill) { show_scored_fill(scored, fill) } else { "" }
+  shown + verdict_line(scored.puzzle, answer)
+}
+
+// `ending` gives what follows each slot's word.
+fn show_fill(puzzle: Puzzle, fill: Fill, ending: fn(Size) -> Text) -> Text {
   squares = puzzle.draw(fill) else panic("only a real fill is recorded")
   var shown = ""
   for row in squares.chunks(puzzle.grid.width) { shown.add("{row.utf8_lossy()}\n") }
   shown.add("\n")
-  for index, slot in puzzle.grid.slots { shown.add("{slot.name()} {puzzle.words[fill[index]]}\n") }
+  for index, slot in puzzle.grid.slots {
+    shown.add("{slot.name()} {puzzle.words[fill[index]]}{ending(index)}\n")
+  }
+
   shown + "\n"
+}
+
+fn show_scored_fill(scored: ScoredPuzzle, fill: Fill) -> Text {
+  var shown = show_fill(scored.puzzle, fill, slot => {
+    if scored.score_at(fill, slot) is some(score) { " {score}" } else { " written" }
+  })
+
+  if scored.floor(fill) is some(floor) and scored.average_tenths(fill) is some(tenths) {
+    name = scored.puzzle.grid.slots[floor.slot].name()
+    shown.add("Lowest score {floor.score} at {name}, average {tenths / 10}.{tenths % 10}.\n")
+  }
+
+  shown
+}
+
+fn verdict_line(puzzle: Puzzle, answer: Answer) -> Text {
+  reasons = reasons_for(puzzle, answer)
+  explanation = if reasons.is_empty() { "" } else { ": {reasons.join(", and ")}" }
+  "{verdict(answer).headline}{explanation}.\n"
 }
 
 fn reasons_for(puzzle: Puzzle, answer: Answer) -> List<Text> {

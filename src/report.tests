@@ -1,4 +1,4 @@
-import ./samples { puzzle_of }
+import ./samples { inputs_of, puzzle_of }
 
 fn last_line(fill: Fill?, over_budget: Size, out_of_retries: Size) -> Text {
   lines = text(puzzle_of("..", "at"), Answer { fill, over_budget, out_of_retries })
@@ -23,4 +23,34 @@ test "a slot isn't blamed while there may be a fill" {
   answer = Answer { fill: none, over_budget: 0, out_of_retries: 1 }
   expect text(puzzle_of(".. #X", "at"), answer)
     == "No fill was found, but there may be one: 1 branch ran out of retries.\n"
+}
+
+// The line above the verdict.
+fn summary(rows: Str, words: Str, fill: Fill) -> Text {
+  scored = ScoredPuzzle.new(inputs_of(rows, words))
+  lines = scored_text(scored, Answer { fill, over_budget: 1, out_of_retries: 0 })
+  lines.lines().last_items(2)[0]
+}
+
+test "the summary names the first slot with the lowest score, and rounds halves up" {
+  (fill, expected): (Fill, Str) = each(
+    ([0, 0, 0, 0], "0 at 1-Across, average 0.0"),
+    ([1, 0, 0, 0], "0 at 2-Across, average 0.3"),
+    ([1, 1, 1, 0], "0 at 4-Across, average 0.8"),
+    ([2, 1, 2, 1], "1 at 2-Across, average 500000000.0"),
+    ([2, 2, 2, 2], "999999999 at 1-Across, average 999999999.0"),
+  )
+
+  expect summary("..#..#..#..", "at;0 an;1 to;999999999", fill) == "Lowest score {expected}."
+}
+
+test "an average is rounded to the nearest tenth" {
+  expect summary("..#..#..", "at;1 an;2", [1, 0, 0]) == "Lowest score 1 at 2-Across, average 1.3."
+  expect summary("..#..#..", "at;1 an;2", [1, 1, 0]) == "Lowest score 1 at 3-Across, average 1.7."
+}
+
+test "written entries count in neither the lowest score nor the average" {
+  expect summary("AT#ZQ#A.#..", "at;5 an;9", [0, 2, 1, 0])
+    == "Lowest score 5 at 4-Across, average 7.0."
+  expect summary("AT#ZQ", "at;5", [0, 1]) == ""
 }

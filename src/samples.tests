@@ -3,6 +3,7 @@ import random
 import ./grid
 import ./model
 import ./puzzle { Puzzle }
+import ./scores { Inputs }
 import ./word_list
 
 // Takes rows and words that are separated by spaces.
@@ -12,6 +13,15 @@ pub fn puzzle_of(rows: Str, words: Str, allows_repeats: Bool = false) -> Puzzle 
     word_list.parse(words.replace(" ", "\n")) catch e { panic("a bad word: {e}") },
     allows_repeats,
   )
+}
+
+// The same, for words with scores. Repeats are allowed.
+pub fn inputs_of(rows: Str, words: Str) -> Inputs {
+  Inputs {
+    grid: grid.parse(rows.replace(" ", "\n")) catch e { panic("a bad grid: {e}") },
+    list: word_list.parse_scored(words.replace(" ", "\n")) catch e { panic("a bad word: {e}") },
+    allows_repeats: true,
+  }
 }
 
 const shapes: List<Text> = [
