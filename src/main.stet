@@ -12,7 +12,7 @@ import ./ledger { Answer }
 import ./pool
 import ./puzzle { Puzzle }
 import ./report
-import ./scores { Inputs, ScoredPuzzle }
+import ./scores { Inputs, MinScore, ScoredPuzzle }
 import ./search { Budget }
 import ./word_list
 import ./worker
@@ -28,6 +28,7 @@ data Options {
   retries: pool.Retries = 3,  // how often to retry a branch whose worker fails
   allow_repeats: Bool,        // let one word fill several slots
   by_score: Bool,             // rank the words by their scores, as in OREO;50, highest first
+  min_score: MinScore?,       // leave out the words that score less than this
 }
 
 Options is cli.Cli { grid as "GRID", words as "WORDS", workers as "-j --workers" }
@@ -160,7 +161,7 @@ fn run_without_scores(options: Options) -> u8 {
 }
 
 fn run_with_scores(options: Options) -> u8 {
-  scored = ScoredPuzzle.new(read_with_scores(options))
+  scored = ScoredPuzzle.new(read_with_scores(options), options.min_score)
   answer = find_answer(scored.puzzle, options)
   print(report.scored_text(scored, answer))
   report.verdict(answer).exit_code
@@ -172,7 +173,8 @@ fn run(options: Options) -> u8 {
   claim io.write_stdout.calls.size <= 1
   claim before io.write_stdout(_) { last sockets.until_signal<Answer?> returned (_, none) }
 
-  if options.by_score { run_with_scores(options) } else { run_without_scores(options) }
+  needs_scores = options.by_score or options.min_score is not none
+  if needs_scores { run_with_scores(options) } else { run_without_scores(options) }
 }
 
 fn run_as_worker() -> u8 {

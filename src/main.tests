@@ -1,7 +1,7 @@
 // These tests run the real main on a simulated machine.
 import server/scenarios { CommandResult, run_command, start_command, write_file }
 import ./model
-import ./samples { random_puzzle, themed_puzzle }
+import ./samples { random_puzzle, scored_lines, themed_puzzle }
 
 // Runs a test's commands on a machine with the files `grid` and `words`, whose lines are given here
 // with spaces between them.
@@ -255,9 +255,70 @@ test "--by-score ranks by each word's first score, and then by its line" with sc
 
 test "a score option needs a score on every line" with scenarios {
   with_files("..", "at;50  at an;50", () => {
-    expect run_command("grid words --by-score")
+    expect run_command("grid words {each("--by-score", "--min-score 0")}")
       == refusal("words: line 3: expected a score of one to nine digits, as in OREO;50")
     expect run_command("grid words") == earliest("AT", ["1-Across AT"])
+  })
+}
+
+test "--min-score keeps the list's order, and goes by each word's first score" with scenarios {
+  with_files(".. ..", "to;0 as;50 at;50 is;40 in;40 so;50 no;40 to;60 ah;39", () => {
+    expect run_command("grid words --min-score 40") == CommandResult {
+      stdout: fill_text(
+        "IS NO",
+        ["1-Across IS 40", "1-Down IN 40", "2-Down SO 50", "3-Across NO 40"],
+        ["Lowest score 40 at 1-Across, average 42.5.", is_earliest],
+      ),
+    }
+  })
+}
+
+test "a written entry stands whatever it scores" with scenarios {
+  with_files("#.. TON ..#", "", () => {
+    write_file("words", "at;10\nen;40\nhe;61\nhow;50;a question\now;40\nto;55\nton;5\n")
+    entries = [
+      "1-Across HE 61",
+      "1-Down HOW 50",
+      "2-Down EN 40",
+      "3-Across TON written",
+      "3-Down TO 55",
+      "4-Across OW 40",
+    ]
+
+    summary = "Lowest score 40 at 2-Down, average 49.2."
+    expect run_command("grid words --by-score --min-score 40")
+      == CommandResult { stdout: fill_text("#HE TON OW#", entries, [summary, is_earliest]) }
+  })
+}
+
+test "a written entry that scores too little fills no other slot, and still counts as a repeat"
+    with scenarios {
+  with_files("AT#A.", "at;10", () => {
+    expect run_command("grid words --min-score 11 --allow-repeats")
+      == no_fill("There is no fill: no word scoring 11 or more fits 2-Across.")
+    write_file("grid", "AT#AT")
+    expect run_command("grid words --min-score 11") == no_fill("There is no fill.")
+  })
+}
+
+test "a slot is blamed with the minimum score, if one is given" with scenarios {
+  (options, allowed) = each(
+    ("--by-score", "in the list"),
+    ("--min-score 0", "scoring 0 or more"),
+    ("--min-score 050", "scoring 50 or more"),
+    ("--min-score 10000000000", "scoring 10000000000 or more"),
+  )
+
+  with_files("...", "at;60", () => {
+    expect run_command("grid words {options}")
+      == no_fill("There is no fill: no word {allowed} fits 1-Across.")
+  })
+}
+
+test "a minimum score has to be a whole number from 0" with scenarios {
+  with_files("..", "at;50", () => {
+    result = run_command("grid words --min-score{each("=-1", " 2.5", " high", "")}")
+    expect result.exit_code == 2 and result.stdout == ""
   })
 }
 
@@ -288,6 +349,46 @@ test "any number of workers print the same on a tight budget" (seed: u32, wanted
     tight = "{command} --branches {wanted} --budget {budget}"
     alone = run_command("{tight} -j 1")
     for workers in [2, 4, 9] { expect run_command("{tight} -j {workers}") == alone }
+  })
+}
+
+// What the command prints for a list that's been sorted and cut by hand, with the scores written
+// in.
+fn run_by_hand(
+  command: Str,
+  puzzle: Puzzle,
+  lines: [model.Line],
+  by_score: Bool,
+  min_score: Int?,
+) -> CommandResult {
+  write_file("words", model.by_hand(lines, by_score, min_score else 0).join("\n"))
+  plain = run_command("{command} -j 1")
+  CommandResult { ..plain, stdout: model.with_scores(plain.stdout, puzzle, lines, min_score) }
+}
+
+fn write_scored(lines: [model.Line]) {
+  write_file("words", lines.map(line => "{line.word};{line.score}").join("\n"))
+}
+
+test "--by-score and --min-score give what sorting and cutting by hand does, on any budget" (
+  seed: u32,
+  wanted: Few,
+  budget: Few?,
+  least: Few,
+) with scenarios {
+  puzzle = if seed % 2 == 0 { random_puzzle(seed) } else { themed_puzzle(seed) }
+  lines = scored_lines(puzzle, seed)
+  with_puzzle(puzzle, command => {
+    limited = "{command} --branches {wanted} --budget {budget else 100_000}"
+    (options, by_score, min_score): (Text, Bool, Int?) = each(
+      ("--by-score", true, none),
+      ("--min-score {least}", false, least),
+      ("--by-score --min-score {least}", true, least),
+    )
+
+    expected = run_by_hand(limited, puzzle, lines, by_score, min_score)
+    write_scored(lines)
+    expect run_command("{limited} {options} -j 3") == expected
   })
 }
 

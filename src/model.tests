@@ -118,3 +118,70 @@ fn shown(puzzle: Puzzle, solution: [Text]) -> Text {
   rows = squares.chunks(puzzle.grid.width).map(row => row.utf8_lossy())
   "{rows.join("\n")}\n\n{listing}\n"
 }
+
+pub data Line { word: Text, score: Int }
+
+fn score_of(word: Str, lines: [Line]) -> Int {
+  lines.first_where(line => line.word == word)?.score else panic("{word} isn't listed")
+}
+
+// Returns the list as it would be cut, and perhaps sorted, by hand.
+pub fn by_hand(lines: [Line], by_score: Bool, min_score: Int) -> List<Text> {
+  var words = List<Text>()
+  for line in lines {
+    score = score_of(line.word, lines)
+    if words.has(line.word) or score < min_score { continue }
+    ahead = words.count(word => not by_score or score_of(word, lines) >= score)
+    words.insert(ahead, line.word)
+  }
+
+  words
+}
+
+// Returns the name and score of each of the solution's entries that isn't written.
+fn scores_in(solution: [Text], puzzle: Puzzle, lines: [Line]) -> List<(Text, Int)> {
+  var scores = List<(Text, Int)>()
+  for slot, entry in entries_of(puzzle.grid.width, puzzle.grid.squares) {
+    if written_in(puzzle, entry) is none {
+      scores.push((entry.name, score_of(solution[slot], lines)))
+    }
+  }
+
+  scores
+}
+
+// Reads the fill's words from what the command printed.
+fn solution_in(output: Str) -> List<Text> {
+  listing = output.lines().filter(line => line.contains("-Across ") or line.contains("-Down "))
+  listing.filter(line => line[0].is_digit()).map(line => "{line.words().list()[1]}")
+}
+
+// Turns what the command prints without a score option into what it prints with one.
+pub fn with_scores(output: Str, puzzle: Puzzle, lines: [Line], min_score: Int?) -> Text {
+  solution = solution_in(output)
+  if solution.is_empty() {
+    least = min_score else return output
+    return output.replace("in the list", "scoring {least} or more")
+  }
+
+  scores = scores_in(solution, puzzle, lines)
+  var printed = output.lines().map(line => "{line}")
+  for edit line in printed {
+    (name, some(_)) = line.cut(' ') else continue
+    if not name.contains("-") { continue }
+    line += if scores.first_where(((slot, _)) => slot == name) is some((_, score)) {
+      " {score}"
+    } else {
+      " written"
+    }
+  }
+
+  if scores.min_by(((_, score)) => score) is some((name, lowest)) {
+    hundredths = 100 * scores.sum(((_, score)) => score) / scores.size
+    tenths = hundredths / 10 + if hundredths % 10 >= 5 { 1 } else { 0 }
+    average = (F64(tenths) / 10.0).to_fixed(1)
+    printed.insert(printed.size - 1, "Lowest score {lowest} at {name}, average {average}.")
+  }
+
+  printed.join("\n") + "\n"
+}

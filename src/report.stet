@@ -1,7 +1,7 @@
 // Words the answer. Nothing here may depend on timing, such as a count of cancelled branches.
 import ./ledger { Answer }
 import ./puzzle { Fill, Puzzle }
-import ./scores { ScoredPuzzle }
+import ./scores { MinScore, ScoredPuzzle }
 
 pub table Verdict | exit_code: u8 | headline: Str {
   earliest        | 0             | "This is the earliest fill"
@@ -27,7 +27,7 @@ pub fn text(puzzle: Puzzle, answer: Answer) -> Text {
   claim if answer.fill is some(fill) { puzzle.is_fill(fill) }
 
   shown = if answer.fill is some(fill) { show_fill(puzzle, fill, _ => "") } else { "" }
-  shown + verdict_line(puzzle, answer)
+  shown + verdict_line(puzzle, answer, none)
 }
 
 // The same, with the fill's scores.
@@ -35,7 +35,7 @@ pub fn scored_text(scored: ScoredPuzzle, answer: Answer) -> Text {
   claim if answer.fill is some(fill) { scored.puzzle.is_fill(fill) }
 
   shown = if answer.fill is some(fill) { show_scored_fill(scored, fill) } else { "" }
-  shown + verdict_line(scored.puzzle, answer)
+  shown + verdict_line(scored.puzzle, answer, scored.min_score)
 }
 
 // `ending` gives what follows each slot's word.
@@ -64,16 +64,17 @@ fn show_scored_fill(scored: ScoredPuzzle, fill: Fill) -> Text {
   shown
 }
 
-fn verdict_line(puzzle: Puzzle, answer: Answer) -> Text {
-  reasons = reasons_for(puzzle, answer)
+fn verdict_line(puzzle: Puzzle, answer: Answer, min_score: MinScore?) -> Text {
+  reasons = reasons_for(puzzle, answer, min_score)
   explanation = if reasons.is_empty() { "" } else { ": {reasons.join(", and ")}" }
   "{verdict(answer).headline}{explanation}.\n"
 }
 
-fn reasons_for(puzzle: Puzzle, answer: Answer) -> List<Text> {
+fn reasons_for(puzzle: Puzzle, answer: Answer, min_score: MinScore?) -> List<Text> {
   var reasons = List<Text>()
   if verdict(answer) is :impossible and puzzle.hopeless_slot() is some(slot) {
-    reasons.push("no word in the list fits {slot.name()}")
+    allowed = if min_score is some(least) { "scoring {least} or more" } else { "in the list" }
+    reasons.push("no word {allowed} fits {slot.name()}")
   }
 
   which = if answer.fill is none { "" } else { "earlier " }

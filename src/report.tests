@@ -27,7 +27,7 @@ test "a slot isn't blamed while there may be a fill" {
 
 // The line above the verdict.
 fn summary(rows: Str, words: Str, fill: Fill) -> Text {
-  scored = ScoredPuzzle.new(inputs_of(rows, words))
+  scored = ScoredPuzzle.new(inputs_of(rows, words), none)
   lines = scored_text(scored, Answer { fill, over_budget: 1, out_of_retries: 0 })
   lines.lines().last_items(2)[0]
 }

@@ -104,6 +104,16 @@ pub fn themed_puzzle(seed: u32) -> Puzzle {
   puzzle_of(rows.join(" "), words.join(" "), allows_repeats: rng.below(2) == 0)
 }
 
+// The puzzle's list with scores that often tie, and with some words listed again further down.
+pub fn scored_lines(puzzle: Puzzle, seed: u32) -> List<model.Line> {
+  var rng = random.new(seed ^ 2)
+  words = model.list_of(puzzle)
+  (words + words.filter(_ => rng.below(4) == 0)).map(word => model.Line {
+    word,
+    score: max(rng.below(12), rng.below(12)),
+  })
+}
+
 fn random_word(edit rng: random.Rng, length: Size) -> Text {
   rng.below(36.pow(length)).to_radix(36, length).upper_ascii()
 }

@@ -1,5 +1,5 @@
 // What the list's scores say about a puzzle and its fills. The search never sees them: it's given
-// the puzzle of a list that could have been put in order by hand.
+// the puzzle of a list that could have been sorted and cut by hand.
 import ./grid { Grid }
 import ./puzzle { Puzzle, has_blank }
 import ./word_list { Rank, Score, ScoredWord }
@@ -7,16 +7,25 @@ import ./word_list { Rank, Score, ScoredWord }
 // What the constructor gave, with the best word first.
 pub data Inputs { grid: Grid, list: List<ScoredWord>, allows_repeats: Bool }
 
-// `scores` has the score of each listed word, by its rank.
-pub type ScoredPuzzle { pub readonly puzzle: Puzzle, pub readonly scores: List<Score> }
+pub type MinScore = Int where it >= 0
+
+pub type ScoredPuzzle {
+  pub readonly puzzle: Puzzle,
+  pub readonly scores: List<Score>,  // of each listed word, by its rank
+  pub readonly min_score: MinScore?,
+}
 
 // Puts the highest scores first. Equal ones keep their order.
 pub fn rank_by_score(edit list: List<ScoredWord>) { list.sort_by_int(entry => -entry.score) }
 
-pub fn ScoredPuzzle.new(inputs: Inputs) -> ScoredPuzzle {
+// Leaves out the words that score less than `min_score`. A written entry still stands, as one that
+// isn't in the list.
+pub fn ScoredPuzzle.new(inputs: Inputs, min_score: MinScore?) -> ScoredPuzzle {
+  kept = inputs.list.filter(entry => entry.score >= (min_score else 0))
   ScoredPuzzle {
-    puzzle: Puzzle.new(inputs.grid, inputs.list.map(entry => entry.word), inputs.allows_repeats),
-    scores: inputs.list.map(entry => entry.score),
+    puzzle: Puzzle.new(inputs.grid, kept.map(entry => entry.word), inputs.allows_repeats),
+    scores: kept.map(entry => entry.score),
+    min_score,
   }
 }
 
