@@ -29,6 +29,7 @@ data Options {
   allow_repeats: Bool,        // let one word fill several slots
   by_score: Bool,             // rank the words by their scores, as in OREO;50, highest first
   min_score: MinScore?,       // leave out the words that score less than this
+  cleanest: Bool,             // look for the fill whose lowest score is highest
 }
 
 Options is cli.Cli { grid as "GRID", words as "WORDS", workers as "-j --workers" }
@@ -121,7 +122,7 @@ fn find_answer(puzzle: Puzzle, options: Options) -> Answer {
     retries: options.retries,
   }
 
-  // Before this there are no workers, so a signal can simply end the program.
+  // Outside this there are no workers, so a signal can simply end the program.
   (found, received) = sockets.until_signal([:int, :term, :hup], 5s, () => {
     pool.find_answer(puzzle, openings, settings)
   })
@@ -160,11 +161,38 @@ fn run_without_scores(options: Options) -> u8 {
   report.verdict(answer).exit_code
 }
 
+// A search of the list as it was cut at some score.
+data Round { scored: ScoredPuzzle, answer: Answer }
+
+fn search_from(min_score: MinScore?, inputs: Inputs, options: Options) -> Round {
+  scored = ScoredPuzzle.new(inputs, min_score)
+  Round { answer: find_answer(scored.puzzle, options), scored }
+}
+
+// Searches above each fill's floor in turn, and leaves the last round with a fill in `best`.
+// Returns the answer of the search that found none, or none if there was no floor to raise.
+fn raise_floor(edit best: Round, inputs: Inputs, options: Options) -> Answer? {
+  while best.answer.fill is some(fill) and best.scored.floor(fill) is some(floor) {
+    Log.line("gridfill: found a fill with lowest score {floor.score}")
+    next = search_from(floor.score + 1, inputs, options)
+    if next.answer.fill is none { return next.answer }
+    best = next
+  }
+
+  none
+}
+
 fn run_with_scores(options: Options) -> u8 {
-  scored = ScoredPuzzle.new(read_with_scores(options), options.min_score)
-  answer = find_answer(scored.puzzle, options)
-  print(report.scored_text(scored, answer))
-  report.verdict(answer).exit_code
+  inputs = read_with_scores(options)
+  var best = search_from(options.min_score, inputs, options)
+  if not options.cleanest or best.answer.fill is none {
+    print(report.scored_text(best.scored, best.answer))
+    return report.verdict(best.answer).exit_code
+  }
+
+  final_search = raise_floor(edit best, inputs, options)
+  print(report.cleanest_text(best.scored, best.answer, final_search))
+  report.cleanest_exit_code(best.answer, final_search)
 }
 
 fn run(options: Options) -> u8 {
@@ -173,7 +201,7 @@ fn run(options: Options) -> u8 {
   claim io.write_stdout.calls.size <= 1
   claim before io.write_stdout(_) { last sockets.until_signal<Answer?> returned (_, none) }
 
-  needs_scores = options.by_score or options.min_score is not none
+  needs_scores = options.by_score or options.min_score is not none or options.cleanest
   if needs_scores { run_with_scores(options) } else { run_without_scores(options) }
 }
 

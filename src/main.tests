@@ -255,7 +255,7 @@ test "--by-score ranks by each word's first score, and then by its line" with sc
 
 test "a score option needs a score on every line" with scenarios {
   with_files("..", "at;50  at an;50", () => {
-    expect run_command("grid words {each("--by-score", "--min-score 0")}")
+    expect run_command("grid words {each("--by-score", "--min-score 0", "--cleanest")}")
       == refusal("words: line 3: expected a score of one to nine digits, as in OREO;50")
     expect run_command("grid words") == earliest("AT", ["1-Across AT"])
   })
@@ -304,6 +304,7 @@ test "a written entry that scores too little fills no other slot, and still coun
 test "a slot is blamed with the minimum score, if one is given" with scenarios {
   (options, allowed) = each(
     ("--by-score", "in the list"),
+    ("--cleanest", "in the list"),
     ("--min-score 0", "scoring 0 or more"),
     ("--min-score 050", "scoring 50 or more"),
     ("--min-score 10000000000", "scoring 10000000000 or more"),
@@ -319,6 +320,74 @@ test "a minimum score has to be a whole number from 0" with scenarios {
   with_files("..", "at;50", () => {
     result = run_command("grid words --min-score{each("=-1", " 2.5", " high", "")}")
     expect result.exit_code == 2 and result.stdout == ""
+  })
+}
+
+const is_cleanest = "No fill is cleaner."
+
+// What --cleanest logs if its fills have these floors.
+fn progress(floors: [Int]) -> Text {
+  floors.map(floor => "gridfill: found a fill with lowest score {floor}\n").join("")
+}
+
+test "--cleanest raises the floor until there's no fill" with scenarios {
+  words = "ah;20 am;1000 ha;1000 ma;1000 is;35 in;90 so;51 no;90 at;50 as;50 to;50"
+  with_files(".. ..", words, () => {
+    expect run_command("grid words --cleanest -j 2") == CommandResult {
+      stdout: fill_text(
+        "AT SO",
+        ["1-Across AT 50", "1-Down AS 50", "2-Down TO 50", "3-Across SO 51"],
+        ["Lowest score 50 at 1-Across, average 50.3.", is_earliest, is_cleanest],
+      ),
+      stderr: progress([20, 35, 50]),
+    }
+  })
+}
+
+test "there may be a cleaner fill if the final search runs out of budget" with scenarios {
+  with_files(".. ..", "is;30 so;50 in;50 on;50 it;30 no;50 to;50 at;50 as;50 if;50", () => {
+    expect run_command("grid words --cleanest --branches 1 --budget 4") == CommandResult {
+      exit_code: 3,
+      stdout: fill_text(
+        "IS NO",
+        ["1-Across IS 30", "1-Down IN 50", "2-Down SO 50", "3-Across NO 50"],
+        [
+          "Lowest score 30 at 1-Across, average 45.0.",
+          is_earliest,
+          "There may be a cleaner fill: 1 branch ran out of budget.",
+        ],
+      ),
+      stderr: progress([30]),
+    }
+  })
+}
+
+test "if the first search of --cleanest finds no fill, that's the answer" with scenarios {
+  with_files("ZQ#A.#Q.", "at;60 qi;49 zq;1", () => {
+    expect run_command("grid words --min-score 50 --cleanest")
+      == no_fill("There is no fill: no word scoring 50 or more fits 3-Across.")
+    expect run_command("grid words --cleanest --branches 1 --budget 1") == CommandResult {
+      exit_code: 4,
+      stdout: "No fill was found, but there may be one: 1 branch ran out of budget.\n",
+    }
+  })
+}
+
+test "no fill is cleaner than one that's all written" with scenarios {
+  with_files("AT SO", "as;10 at;20 so;30 to;40", () => {
+    entries = ["1-Across AT", "1-Down AS", "2-Down TO", "3-Across SO"].map(it => "{it} written")
+    expect run_command("grid words --min-score 25 --cleanest --branches 1 --budget 1")
+      == CommandResult { stdout: fill_text("AT SO", entries, [is_earliest, is_cleanest]) }
+  })
+}
+
+test "a floor can go from the lowest score to the highest" with scenarios {
+  with_files("..", "at;0 an;1000 to;999999999", () => {
+    summary = "Lowest score 999999999 at 1-Across, average 999999999.0."
+    expect run_command("grid words --cleanest") == CommandResult {
+      stdout: fill_text("TO", ["1-Across TO 999999999"], [summary, is_earliest, is_cleanest]),
+      stderr: progress([0, 1000, 999_999_999]),
+    }
   })
 }
 

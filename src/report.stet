@@ -38,6 +38,23 @@ pub fn scored_text(scored: ScoredPuzzle, answer: Answer) -> Text {
   shown + verdict_line(scored.puzzle, answer, scored.min_score)
 }
 
+// The same, and then whether any fill is cleaner. `final_search` is the answer for a minimum score
+// above this fill's floor, or none if every entry is written.
+pub fn cleanest_text(scored: ScoredPuzzle, answer: Answer, final_search: Answer?) -> Text {
+  last_line = if final_search is some(doubtful) and not doubtful.is_certain() {
+    "There may be a cleaner fill: {limits_reached(doubtful).join(", and ")}"
+  } else {
+    "No fill is cleaner"
+  }
+
+  "{scored_text(scored, answer)}{last_line}.\n"
+}
+
+pub fn cleanest_exit_code(answer: Answer, final_search: Answer?) -> u8 {
+  is_in_doubt = final_search is some(doubtful) and not doubtful.is_certain()
+  if is_in_doubt { Verdict.maybe_earliest.exit_code } else { verdict(answer).exit_code }
+}
+
 // `ending` gives what follows each slot's word.
 fn show_fill(puzzle: Puzzle, fill: Fill, ending: fn(Size) -> Text) -> Text {
   squares = puzzle.draw(fill) else panic("only a real fill is recorded")
@@ -71,12 +88,16 @@ fn verdict_line(puzzle: Puzzle, answer: Answer, min_score: MinScore?) -> Text {
 }
 
 fn reasons_for(puzzle: Puzzle, answer: Answer, min_score: MinScore?) -> List<Text> {
-  var reasons = List<Text>()
   if verdict(answer) is :impossible and puzzle.hopeless_slot() is some(slot) {
     allowed = if min_score is some(least) { "scoring {least} or more" } else { "in the list" }
-    reasons.push("no word {allowed} fits {slot.name()}")
+    return ["no word {allowed} fits {slot.name()}"]
   }
 
+  limits_reached(answer)
+}
+
+fn limits_reached(answer: Answer) -> List<Text> {
+  var reasons = List<Text>()
   which = if answer.fill is none { "" } else { "earlier " }
   for (count, limit) in [(answer.over_budget, "budget"), (answer.out_of_retries, "retries")] {
     if count > 0 {

@@ -54,3 +54,22 @@ test "written entries count in neither the lowest score nor the average" {
     == "Lowest score 5 at 4-Across, average 7.0."
   expect summary("AT#ZQ", "at;5", [0, 1]) == ""
 }
+
+test "the last line of --cleanest has the final search's reasons, and either doubt exits with 3" {
+  (over_budget, out_of_retries, expected): (Size, Size, Str) = each(
+    (0, 0, "No fill is cleaner."),
+    (0, 1, "There may be a cleaner fill: 1 branch ran out of retries."),
+    (
+      2,
+      1,
+      "There may be a cleaner fill: 2 branches ran out of budget, and 1 branch ran out of retries.",
+    ),
+  )
+
+  scored = ScoredPuzzle.new(inputs_of("..", "at;50"), none)
+  answer = Answer { fill: [0], over_budget: each(0, 5), out_of_retries: 0 }
+  final_search = Answer { fill: none, over_budget, out_of_retries }
+  expect cleanest_text(scored, answer, final_search) == "{scored_text(scored, answer)}{expected}\n"
+  expect cleanest_exit_code(answer, final_search)
+    == if answer.over_budget + over_budget + out_of_retries > 0 { 3 } else { 0 }
+}
