@@ -461,6 +461,78 @@ test "--by-score and --min-score give what sorting and cutting by hand does, on 
   })
 }
 
+// Follows the ticket's recipe, with searches that have no score option.
+fn cleanest_by_hand(
+  command: Str,
+  puzzle: Puzzle,
+  lines: [model.Line],
+  by_score: Bool,
+  min_score: Int?,
+) -> CommandResult {
+  var best = run_by_hand(command, puzzle, lines, by_score, min_score)
+  if best.exit_code is 1 | 4 { return best }
+  var floors = List<Int>(), last_line = "{is_cleanest}\n"
+  while model.floor_in(best.stdout, puzzle, lines) is some(floor) {
+    floors.push(floor)
+    next = run_by_hand(command, puzzle, lines, by_score, floor + 1)
+    if next.exit_code == 4 {
+      last_line = next.stdout.replace("No fill was found, but there may be one", may_be_cleaner)
+      best.exit_code = 3
+    }
+
+    if next.exit_code is 1 | 4 { break }
+    best = next
+  }
+
+  CommandResult { ..best, stdout: best.stdout + last_line, stderr: progress(floors) }
+}
+
+const may_be_cleaner = "There may be a cleaner fill"
+
+test "--cleanest gives what raising the minimum by hand does, on any budget and workers" (
+  seed: u32,
+  wanted: Few,
+  budget: Few?,
+  by_score: Bool,
+  min_score: Few?,
+  workers: Few,
+) with scenarios {
+  puzzle = if seed % 2 == 0 { random_puzzle(seed) } else { themed_puzzle(seed) }
+  lines = scored_lines(puzzle, seed)
+  with_puzzle(puzzle, command => {
+    limited = "{command} --branches {wanted} --budget {budget else 100_000}"
+    expected = cleanest_by_hand(limited, puzzle, lines, by_score, min_score.map(it => Int(it)))
+    var options = "--cleanest -j {workers}"
+    if by_score { options += " --by-score" }
+    if min_score is some(least) { options += " --min-score {least}" }
+    write_scored(lines)
+    expect run_command("{limited} {options}") == expected
+  })
+}
+
+test "--cleanest prints the earliest of the model's fills with the highest floor" (seed: u32)
+    with scenarios {
+  puzzle = if seed % 2 == 0 { random_puzzle(seed) } else { themed_puzzle(seed) }
+  lines = scored_lines(puzzle, seed)
+  with_puzzle(puzzle, command => {
+    write_scored(lines)
+    result = run_command("{command} --cleanest --branches 4 -j 2")
+    expect result.stdout == model.cleanest_output(puzzle, lines)
+    expect result.exit_code == if model.all_solutions(puzzle).is_empty() { 1 } else { 0 }
+  })
+}
+
+test "in many of the random puzzles, the cleanest fill isn't the earliest" {
+  differing = List.filled_by(100, seed => u32(seed)).count(seed => {
+    puzzle = random_puzzle(seed)
+    lines = scored_lines(puzzle, seed)
+    model.floor_in(model.cleanest_output(puzzle, lines), puzzle, lines)
+      != model.floor_in(model.output(puzzle), puzzle, lines)
+  })
+
+  expect differing >= 20
+}
+
 test "the answer survives any order of events, and the loss of any one worker" with scenarios {
   with_files(".. ..", "no an to at on", () => {
     command = "grid words -j 2 --branches 4"

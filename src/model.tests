@@ -185,3 +185,23 @@ pub fn with_scores(output: Str, puzzle: Puzzle, lines: [Line], min_score: Int?) 
 
   printed.join("\n") + "\n"
 }
+
+fn floor_of(solution: [Text], puzzle: Puzzle, lines: [Line]) -> Int? {
+  scores_in(solution, puzzle, lines).map(((_, score)) => score).min()
+}
+
+// Returns none if the command printed no fill, or one that's all written.
+pub fn floor_in(output: Str, puzzle: Puzzle, lines: [Line]) -> Int? {
+  solution = solution_in(output)
+  if solution.is_empty() { none } else { floor_of(solution, puzzle, lines) }
+}
+
+// Returns what --cleanest prints if no branch runs out of anything. It compares all the fills.
+pub fn cleanest_output(puzzle: Puzzle, lines: [Line]) -> Text {
+  solutions = all_solutions(puzzle)
+  floors = solutions.map(solution => floor_of(solution, puzzle, lines) else 0)
+  highest = floors.max() else return output(puzzle)
+  cleanest = solutions[floors.find(highest) else panic("it's one of them")]
+  plain = "{shown(puzzle, cleanest)}This is the earliest fill.\n"
+  "{with_scores(plain, puzzle, lines, none)}No fill is cleaner.\n"
+}

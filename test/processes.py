@@ -9,6 +9,7 @@ import subprocess
 import time
 
 rng = random.Random(1)
+INTERRUPTS = [signal.SIGINT, signal.SIGTERM, signal.SIGHUP]
 
 
 def random_words(count, shortest, longest):
@@ -28,8 +29,8 @@ def start(*arguments):
         stderr=subprocess.PIPE,
         text=True,
         start_new_session=True,
-        # A shell starts background jobs with Ctrl-C ignored, and they'd pass that on.
-        preexec_fn=lambda: signal.signal(signal.SIGINT, signal.SIG_DFL),
+        # A shell's background jobs ignore Ctrl-C, and nohup's SIGHUP, and they'd pass that on.
+        preexec_fn=lambda: [signal.signal(sent, signal.SIG_DFL) for sent in INTERRUPTS],
     )
 
 
@@ -173,6 +174,22 @@ def test_workers_end_if_the_command_is_killed():
     command.kill()
     finish(command)
     wait_until(lambda: not any(is_worker(pid) for pid in workers))
+
+
+def test_an_interrupt_between_searches_or_in_the_final_one():
+    # Only the planted fill scores 10, and the search of the rest doesn't end.
+    save("scored", [f"{word};10" for word in rows + columns] + [f"{word};50" for word in noise])
+    for sent in INTERRUPTS:
+        for running in [0, 2]:
+            command = start("grid", "scored", *ENDLESS[2:], "--cleanest", "-j", "2")
+            assert command.stderr.readline() == "gridfill: found a fill with lowest score 10\n"
+            workers = workers_of(command, running) if running else []
+            command.send_signal(sent)
+            code, out, err = finish(command)
+            assert (code, out) == (-sent, ""), (code, out, err)
+            if running:
+                assert err == "gridfill: interrupted\n", err
+            assert not any(os.path.exists(f"/proc/{pid}") for pid in workers)
 
 
 def test_a_sunday_grid_with_a_million_words():
