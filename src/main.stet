@@ -59,6 +59,8 @@ fn read_text(file: cli.File) -> Text {
 
 // Returns the grid, and the text of the list.
 fn read_files(options: Options) -> (Grid, Text) {
+  claim if succeeds { grid.only_cross(result.0.slots) }
+
   grid_text = read_text(options.grid)
   words_text = read_text(options.words)
   given = grid.parse(grid_text) catch e {
@@ -87,6 +89,20 @@ fn read_puzzle(options: Options) -> Puzzle {
 }
 
 fn read_with_scores(options: Options) -> Inputs {
+  claim if succeeds {
+    grid.only_cross(result.grid.slots) and result.list.all_distinct(entry => entry.word)
+  }
+
+  claim if succeeds { result.allows_repeats == options.allow_repeats }
+  claim if succeeds {
+    last word_list.parse_scored returned parsed
+      and if options.by_score {
+        scores.is_ranked_from(result.list, parsed)
+      } else {
+        result.list == parsed
+      }
+  }
+
   (given, words_text) = read_files(options)
   var list = word_list.parse_scored(words_text) catch e {
     fail Failure { exit_code: bad_input, message: "{options.words}: {e}" }
@@ -164,33 +180,127 @@ fn run_without_scores(options: Options) -> u8 {
 // A search of the list as it was cut at some score.
 data Round { scored: ScoredPuzzle, answer: Answer }
 
+// It has a fill, whose floor is one less than this.
+spec fn Round.is_just_below(self, min_score: MinScore?) -> Bool {
+  @answer.fill is some(fill) and any floor: scores.Floor {
+    @scored.is_floor(floor, fill, fill.size)
+      and min_score is some(least)
+      and least == floor.score + 1
+  }
+}
+
 fn search_from(min_score: MinScore?, inputs: Inputs, options: Options) -> Round {
+  claim if succeeds {
+    result.scored.min_score == min_score and result.scored.is_cut_from(inputs)
+  }
+
+  claim if succeeds {
+    last find_answer(searched, limits) returned answer
+      and identical(searched, result.scored.puzzle)
+      and identical(limits, options)
+      and answer == result.answer
+  }
+
   scored = ScoredPuzzle.new(inputs, min_score)
   Round { answer: find_answer(scored.puzzle, options), scored }
 }
 
-// Searches above each fill's floor in turn, and leaves the last round with a fill in `best`.
-// Returns the answer of the search that found none, or none if there was no floor to raise.
-fn raise_floor(edit best: Round, inputs: Inputs, options: Options) -> Answer? {
+// `best` is the last round with a fill. `final_search` is the answer of the one after it, or none
+// if every entry is written.
+data Cleanest { best: Round, final_search: Answer? }
+
+// Searches above each fill's floor in turn, until a search finds no fill.
+fn raise_floor(take first: Round, inputs: Inputs, options: Options) -> Cleanest {
+  require first.answer.fill is not none
+
+  // Each search has the whole list and all its limits, and starts just above the latest floor.
+  claim before search_from(min_score, searched, limits) {
+    identical(searched, inputs)
+      and identical(limits, options)
+      and if search_from.calls.size == 0 {
+        (old first).is_just_below(min_score)
+      } else {
+        last search_from returned latest and latest.is_just_below(min_score)
+      }
+  }
+
+  // The best round is one of the searches, and isn't below the first one's minimum.
+  claim if succeeds {
+    (result.best.scored.min_score else 0) >= ((old first).scored.min_score else 0)
+      and (identical(result.best, old first)
+        or any search_from(_, _, _) returned round { identical(round, result.best) })
+  }
+
+  // The final search was just above its floor and found no fill, unless it has no floor.
+  claim if succeeds {
+    if result.final_search is some(answer) {
+      last search_from(min_score, _, _) returned round
+        and round.answer == answer
+        and answer.fill is none
+        and result.best.is_just_below(min_score)
+    } else {
+      result.best.answer.fill is some(fill) and result.best.scored.is_floor(none, fill, fill.size)
+    }
+  }
+
+  var best = first
   while best.answer.fill is some(fill) and best.scored.floor(fill) is some(floor) {
+    invariant if search_from.calls.size == 0 {
+      identical(best, old first)
+    } else {
+      last search_from returned latest and identical(latest, best)
+    }
+
+    prove best.is_just_below(floor.score + 1)
     Log.line("gridfill: found a fill with lowest score {floor.score}")
     next = search_from(floor.score + 1, inputs, options)
-    if next.answer.fill is none { return next.answer }
+    if next.answer.fill is none { return Cleanest { best, final_search: next.answer } }
     best = next
   }
 
-  none
+  Cleanest { best, final_search: none }
 }
 
 fn run_with_scores(options: Options) -> u8 {
-  inputs = read_with_scores(options)
-  var best = search_from(options.min_score, inputs, options)
-  if not options.cleanest or best.answer.fill is none {
-    print(report.scored_text(best.scored, best.answer))
-    return report.verdict(best.answer).exit_code
+  // Every search is of the list that was read, and the first has the minimum that was given.
+  claim before search_from(min_score, searched, limits) {
+    (last read_with_scores returned given and identical(given, searched))
+      and identical(limits, options)
+      and (search_from.calls.size > 0 or min_score == options.min_score)
   }
 
-  final_search = raise_floor(edit best, inputs, options)
+  claim before raise_floor(first, _, _) {
+    options.cleanest and last search_from returned round and identical(round, first)
+  }
+
+  // It prints the cleanest fill, or else the only search's answer, and exits with its code.
+  claim before io.write_stdout(printed) {
+    (last raise_floor returned found
+        and printed
+          == report.cleanest_text(found.best.scored, found.best.answer, found.final_search))
+      or (search_from.calls.size == 1
+        and last search_from returned only
+        and (not options.cleanest or only.answer.fill is none)
+        and printed == report.scored_text(only.scored, only.answer))
+  }
+
+  claim if succeeds {
+    if raise_floor called {
+      last raise_floor returned found
+        and result == report.cleanest_exit_code(found.best.answer, found.final_search)
+    } else {
+      last search_from returned only and result == report.verdict(only.answer).exit_code
+    }
+  }
+
+  inputs = read_with_scores(options)
+  round = search_from(options.min_score, inputs, options)
+  if not options.cleanest or round.answer.fill is none {
+    print(report.scored_text(round.scored, round.answer))
+    return report.verdict(round.answer).exit_code
+  }
+
+  Cleanest { best, final_search } = raise_floor(round, inputs, options)
   print(report.cleanest_text(best.scored, best.answer, final_search))
   report.cleanest_exit_code(best.answer, final_search)
 }
@@ -200,6 +310,15 @@ fn run(options: Options) -> u8 {
   claim never uses Stdout except [io.write_stdout]
   claim io.write_stdout.calls.size <= 1
   claim before io.write_stdout(_) { last sockets.until_signal<Answer?> returned (_, none) }
+
+  // The scores are used just when an option asks for them, and the exit code is that run's.
+  claim if succeeds {
+    if options.by_score or options.min_score is not none or options.cleanest {
+      last run_with_scores(given) returned code and identical(given, options) and code == result
+    } else {
+      last run_without_scores(given) returned code and identical(given, options) and code == result
+    }
+  }
 
   needs_scores = options.by_score or options.min_score is not none or options.cleanest
   if needs_scores { run_with_scores(options) } else { run_without_scores(options) }

@@ -51,6 +51,11 @@ pub fn cleanest_text(scored: ScoredPuzzle, answer: Answer, final_search: Answer?
 }
 
 pub fn cleanest_exit_code(answer: Answer, final_search: Answer?) -> u8 {
+  claim if answer.fill is not none {
+    is_sure = answer.is_certain() and (final_search.map(last => last.is_certain()) else true)
+    result == if is_sure { 0 } else { 3 }
+  }
+
   is_in_doubt = final_search is some(doubtful) and not doubtful.is_certain()
   if is_in_doubt { Verdict.maybe_earliest.exit_code } else { verdict(answer).exit_code }
 }

@@ -3,7 +3,8 @@
 import ./branches { is_split_of }
 import ./grid
 import ./ledger { Ledger, Outcome }
-import ./puzzle { Fill, Puzzle, is_entry }
+import ./puzzle { Fill, Puzzle, is_entry, is_written }
+import ./scores { Floor, Inputs, ScoredPuzzle, clean_fills_survive_a_cut, ranks_in }
 import ./search { Budget, Opening, Searcher, is_in_branch, misses_nothing }
 
 // Every entry in a fill is either written in the grid or a word from the list, and none appears
@@ -91,4 +92,46 @@ pub proof fn beaten_branches_cannot_win(
       outcome is some(:filled(fill)) and puzzle.is_fill(fill) and fill < lost
     }
   }
+}
+
+// No slot with a blank gets a word that scores below the minimum, and its score is the list's.
+// `main.read_with_scores` gives only lists whose words are distinct.
+pub proof fn no_word_scores_too_little(
+  inputs: Inputs,
+  scored: ScoredPuzzle,
+  fill: Fill,
+  slot: Size,
+) {
+  require scored.is_cut_from(inputs), inputs.list.all_distinct(entry => entry.word)
+  require scored.puzzle.is_fill(fill), slot < fill.size
+  require not is_written(inputs.grid, inputs.grid.slots[slot])
+  claim any entry in inputs.list { entry.word == scored.puzzle.words[fill[slot]] }
+  claim every entry in inputs.list {
+    if entry.word == scored.puzzle.words[fill[slot]] {
+      entry.score >= (scored.min_score else 0) and scored.has_score(fill, slot, entry.score)
+    }
+  }
+}
+
+// If the search of a cut list is certain that it has no fill, then every fill of the list, cut
+// anywhere or not at all, has a floor below that minimum.
+pub proof fn no_fill_is_cleaner(
+  inputs: Inputs,
+  cut: ScoredPuzzle,
+  ledger: Ledger,
+  openings: [Opening],
+  whole: ScoredPuzzle,
+  other: Fill,
+  floor: Floor?,
+) {
+  require whole.is_cut_from(inputs), cut.is_cut_from(inputs)
+  require inputs.list.all_distinct(entry => entry.word), is_from_run(ledger, cut.puzzle, openings)
+  require whole.puzzle.is_fill(other), whole.is_floor(floor, other, other.size)
+  claim if ledger.answer() is some(answer) and answer.is_certain() and answer.fill is none {
+    floor is some(lowest) and lowest.score < (cut.min_score else 0)
+  }
+
+  if floor is some(lowest) and lowest.score < (cut.min_score else 0) { return }
+  clean_fills_survive_a_cut(inputs, whole, cut, other, floor)
+  certain_answers_are_right(ledger, cut.puzzle, openings, ranks_in(cut.puzzle, whole.puzzle, other))
 }

@@ -33,6 +33,16 @@ spec fn words_on(lines: [Str]) -> [[u8]] {
   if line.is_blank() or earlier.has(word_on(line)) { earlier } else { earlier + [word_on(line)] }
 }
 
+spec fn digits_on(line: Str) -> Str { (line.cut(';').1 else "").cut(';').0.trim() }
+
+// The scores on the lines where those words are first.
+spec fn scores_on(lines: [Str]) -> [Int] {
+  line = lines.last() else return []
+  before = lines[..lines.size - 1]
+  if line.is_blank() or words_on(before).has(word_on(line)) { return scores_on(before) }
+  scores_on(before) + [value_of_digits(digits_on(line).bytes, 10)]
+}
+
 // Returns the words in capitals. One that's listed twice keeps its first place.
 pub fn parse(text: Str) -> List<Word> {
   claim if succeeds { result.map(word => word.bytes) == words_on(text.lines()) }
@@ -54,8 +64,23 @@ pub fn parse(text: Str) -> List<Word> {
 
 // Like `parse`, but every line needs a score. A word that's listed twice keeps its first one.
 pub fn parse_scored(text: Str) -> List<ScoredWord> {
+  claim if succeeds {
+    result.map(entry => entry.word.bytes) == words_on(text.lines())
+  }
+
+  claim if succeeds {
+    result.map(entry => Int(entry.score)) == scores_on(text.lines())
+  }
+
+  claim if succeeds { result.all_distinct(entry => entry.word) }
+
   var seen = Set<Word>(), list = List<ScoredWord>()
   for index, line in text.lines() {
+    invariant seen.items().map(entry => entry.key.bytes) == words_on(text.lines()[..index])
+    invariant list.size == seen.size
+      and every at, entry in list { entry.word == seen.items()[at].key }
+    invariant list.map(entry => Int(entry.score)) == scores_on(text.lines()[..index])
+
     if line.is_blank() { continue }
     (word, digits) = split_line(line, index + 1)
     score = parse_score(digits) else fail ListError.no_score(index + 1)
@@ -68,6 +93,10 @@ pub fn parse_scored(text: Str) -> List<ScoredWord> {
 // Returns the word and the text of the score, from a line such as "OREO", "OREO;50" or
 // "OREO;50;a note".
 fn split_line(line: Str, line_number: Int) -> (Word, Str) {
+  claim if succeeds {
+    result.0.bytes == word_on(line) and result.1 == digits_on(line)
+  }
+
   (before_score, rest) = line.cut(';')
   word = before_score.trim().upper_ascii()
   if word.is_empty() or not word.bytes.all(grid.is_letter) { fail ListError.bad_word(line_number) }
