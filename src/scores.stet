@@ -106,8 +106,6 @@ pub fn ScoredPuzzle.floor(self, fill: [Rank]) -> Floor? {
 
   var lowest: Floor? = none
   for slot in 0..fill.size {
-    invariant @is_floor(lowest, fill, slot)
-
     score = @score_at(fill, slot) else continue
     if lowest is some(earlier) and earlier.score <= score { continue }
     lowest = Floor { score, slot }

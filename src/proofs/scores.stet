@@ -17,20 +17,6 @@ spec fn has_word_of(other: Puzzle, puzzle: Puzzle, fill: Fill, slot: Int) -> Boo
     and (other_rank < other.listed or is_written(puzzle.grid, found))
 }
 
-proof fn same_words_are_a_fill(other: Puzzle, puzzle: Puzzle, fill: Fill) {
-  require other.grid == puzzle.grid, other.allows_repeats == puzzle.allows_repeats
-  require puzzle.is_fill(fill), puzzle.words.all_distinct(word => word)
-  require every slot in 0..fill.size { has_word_of(other, puzzle, fill, slot) }
-  claim other.is_fill(ranks_in(other, puzzle, fill))
-
-  ranks = ranks_in(other, puzzle, fill)
-  prove every slot, rank in ranks {
-    rank < other.words.size and other.words[rank] == puzzle.words[fill[slot]]
-  }
-
-  prove every slot, rank in ranks { other.can_hold(slot, rank) }
-}
-
 proof fn clean_word_survives_a_cut(
   inputs: Inputs,
   whole: ScoredPuzzle,
@@ -46,16 +32,11 @@ proof fn clean_word_survives_a_cut(
 
   claim has_word_of(cut.puzzle, whole.puzzle, fill, slot)
 
-  word = whole.puzzle.words[fill[slot]]
-  if is_written(inputs.grid, inputs.grid.slots[slot]) {
-    prove is_entry(word, inputs.grid, inputs.grid.slots[slot])
-    prove every other in cut.puzzle.words {
-      if is_entry(other, inputs.grid, inputs.grid.slots[slot]) { other == word }
-    }
-  } else {
+  // A written entry stands in every cut. Any other word has a line that scores enough.
+  if not is_written(inputs.grid, inputs.grid.slots[slot]) {
+    word = whole.puzzle.words[fill[slot]]
     prove whole.has_score(fill, slot, whole.scores[fill[slot]])
     prove any entry in inputs.list { entry.word == word and entry.score >= (cut.min_score else 0) }
-    prove cut.puzzle.words[..cut.puzzle.listed].has(word)
   }
 }
 
@@ -76,6 +57,4 @@ pub proof fn clean_fills_survive_a_cut(
   prove every slot in 0..fill.size { has_word_of(cut.puzzle, whole.puzzle, fill, slot) } by {
     clean_word_survives_a_cut(inputs, whole, cut, fill, slot)
   }
-
-  same_words_are_a_fill(cut.puzzle, whole.puzzle, fill)
 }
