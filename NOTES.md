@@ -20,6 +20,10 @@ None.
 9. No slot with a blank gets a word that scores below `--min-score`.
 10. If I'm told that no fill is cleaner, no fill has a higher floor. A fill's *floor* is the lowest
     score among its entries that aren't written.
+11. Apart from the line that it adds, `--stats` changes neither the output nor the exit code.
+12. If no branch runs out of retries, running again with `--budget` set to the longest finished
+    branch's number (or 1, if that's 0) gives the same fill and verdict. A branch is *finished* if it
+    found a fill or found that it has none, even with no word placed.
 
 ## Other rules
 - A slot is a run of two or more squares. A blank that's in no slot is refused, as is a grid with no
@@ -60,6 +64,14 @@ None.
 - Every word that's put in a slot after the branch's opening counts toward the budget, even if it
   was the only choice, is a written entry or is taken back. A retry starts the branch again, with its
   whole budget.
+- `--stats` ends every answer with one line: how many branches were searched, out of how many, the
+  words that they placed, and the most that a finished one placed, if any finished. With `--cleanest`
+  it adds up all the searches, including the final one. Where there's no answer, there's no line.
+- That line counts only the branches up to the one with the search's fill, or all of them if there's
+  none. A later branch isn't counted even if a worker got to its end, so rule 3 holds for the line too.
+- A branch that ran out of budget counts as searched, with its whole budget. One that ran out of
+  retries doesn't count as searched, and an attempt that failed adds no words.
+- A worker that says it placed more words than the budget has sent a bad reply.
 - `--budget` and `--branches` can change a marked answer. `--workers` can't, but a branch that runs
   out of retries can.
 - The pause before a retry is 100 ms, and doubles each time up to 5 s. Each failure is logged on
