@@ -6,15 +6,29 @@ import unix
 import server/scenarios { write_file }
 import ./main as command
 import ./protocol { Assignment }
-import ./search { Finding }
+import ./search { Finding, Placed }
 import ./worker
 
 pub type Ending = filled | no_fill | over_budget
-pub type Mishap = crash | crash_mid_reply | freeze | garbage | unreal_fill | other_branchs_fill
+
+pub type Mishap =
+  | crash
+  | crash_mid_reply
+  | freeze
+  | garbage
+  | unreal_fill
+  | other_branchs_fill
+  | too_many_words
+  | negative_words
 
 // What happens to a branch: a mishap at each of its first attempts, and then an ending. Each
-// attempt takes `time`.
-pub data Part { ending: Ending, time: Duration = 0s, mishaps: List<Mishap> = [] }
+// attempt takes `time`. If the branch finishes, it has placed `placed` words.
+pub data Part {
+  ending: Ending,
+  time: Duration = 0s,
+  mishaps: List<Mishap> = [],
+  placed: Placed = 0,
+}
 
 pub data Attempt { branch: Size, pid: Int, began: MonotonicTime, has_replied: Bool = false }
 
@@ -68,7 +82,7 @@ fn read_slowly() -> u8 {
     read_a_line_slowly()
     worker.send(:ready)
     read_a_line_slowly()
-    worker.send(:done(:filled([0])))
+    worker.send(:done(:filled([0], 0)))
   }, worker.send_heartbeats) catch _ {
     return 1
   }
@@ -116,7 +130,7 @@ fn answer_assignments(parts: [Part]) {
       suffer(kind, branch)
     } else {
       Stage.note_reply(attempt)
-      worker.send(:done(finding_of(part.ending, branch)))
+      worker.send(:done(finding_of(part, branch)))
     }
   }
 }
@@ -125,20 +139,23 @@ fn suffer(mishap: Mishap, branch: Size) {
   match mishap {
     :crash => fail Crash {}
     :crash_mid_reply => {
-      io.write_stdout(protocol.line(protocol.Reply.done(:no_fill)).trim_end())
+      io.write_stdout(protocol.line(protocol.Reply.done(:no_fill(0))).trim_end())
       fail Crash {}
     }
     :freeze => _ = tasks.sleep(1000h)
     :garbage => io.write_stdout("oops\n")
-    :unreal_fill => worker.send(:done(:filled([branch, branch])))
-    :other_branchs_fill => worker.send(:done(:filled([branch ^ 1])))
+    :unreal_fill => worker.send(:done(:filled([branch, branch], 0)))
+    :other_branchs_fill => worker.send(:done(:filled([branch ^ 1], 0)))
+    :too_many_words => worker.send(:done(:no_fill(100_001)))  // The default budget is one less.
+    :negative_words =>
+      io.write_stdout(protocol.line(protocol.Reply.done(:no_fill(1))).replace("1", "-1"))
   }
 }
 
-fn finding_of(ending: Ending, branch: Size) -> Finding {
-  match ending {
-    :filled => :filled([branch])
-    :no_fill => :no_fill
+fn finding_of(part: Part, branch: Size) -> Finding {
+  match part.ending {
+    :filled => :filled([branch], part.placed)
+    :no_fill => :no_fill(part.placed)
     :over_budget => :over_budget
   }
 }

@@ -240,16 +240,16 @@ fn pause_before(retry: Int, failure: LogLine) -> Bool {
 
 spec fn is_same(outcome: Outcome, finding: Finding) -> Bool {
   match finding {
-    :filled(fill) => outcome == :filled(fill)
-    :no_fill => outcome is :no_fill
+    :filled(fill, _) => outcome == :filled(fill)
+    :no_fill(_) => outcome is :no_fill
     :over_budget => outcome is :over_budget
   }
 }
 
 fn outcome_of(take finding: Finding) -> Outcome {
   match finding {
-    :filled(fill) => :filled(fill)
-    :no_fill => :no_fill
+    :filled(fill, _) => :filled(fill)
+    :no_fill(_) => :no_fill
     :over_budget => :over_budget
   }
 }
@@ -266,12 +266,17 @@ fn Work.attempt(self, edit worker: WorkerProcess?, opening: Opening) -> Finding 
   finding
 }
 
-// A fill cancels other branches and may be printed, so it isn't taken on trust.
+// A fill cancels other branches and may be printed, so it isn't taken on trust. Nor is a count of
+// words that the budget rules out.
 fn Work.checked(self, opening: Opening, take finding: Finding) -> Finding {
-  claim fails == (old finding is :filled(fill) and not is_in_branch(fill, @puzzle, opening))
+  claim fails
+    == ((old finding).placed(@settings.budget) > @settings.budget
+      or (old finding is :filled(fill, _) and not is_in_branch(fill, @puzzle, opening)))
   claim if succeeds { result == old finding }
 
-  if finding is :filled(fill) and (@puzzle.draw(fill) is none or fill[..opening.size] != opening) {
+  if finding.placed(@settings.budget) > @settings.budget { fail Fault.bad_reply }
+  if finding is :filled(fill, _)
+      and (@puzzle.draw(fill) is none or fill[..opening.size] != opening) {
     fail Fault.bad_reply
   }
 

@@ -63,6 +63,7 @@ table complaint(mishap: Mishap) -> Str {
   :crash or :crash_mid_reply                      => "a worker crashed"
   :freeze                                         => "a worker went silent"
   :garbage or :unreal_fill or :other_branchs_fill => "a worker sent a bad reply"
+  :too_many_words or :negative_words              => "a worker sent a bad reply"
 }
 
 test "with no retries, a worker that fails is replaced and the fill is marked" with scenarios {

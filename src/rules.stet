@@ -33,9 +33,9 @@ pub proof fn searches_find_the_earliest(
   require grid.only_cross(puzzle.grid.slots), is_split_of(puzzle, openings), branch < openings.size
   claim if Searcher.new(puzzle).search(openings[branch], budget) returns finding {
     match finding {
-      :filled(fill) => is_in_branch(fill, puzzle, openings[branch])
+      :filled(fill, _) => is_in_branch(fill, puzzle, openings[branch])
         and (not is_in_branch(other, puzzle, openings[branch]) or fill <= other)
-      :no_fill => not is_in_branch(other, puzzle, openings[branch])
+      :no_fill(_) => not is_in_branch(other, puzzle, openings[branch])
       :over_budget => true
     }
   }
@@ -45,8 +45,8 @@ pub proof fn searches_find_the_earliest(
 spec fn is_true_of(outcome: Outcome?, puzzle: Puzzle, opening: Opening) -> Bool {
   match outcome {
     some(:filled(fill)) =>
-      is_in_branch(fill, puzzle, opening) and misses_nothing(:filled(fill), puzzle, opening)
-    some(:no_fill) => misses_nothing(:no_fill, puzzle, opening)
+      is_in_branch(fill, puzzle, opening) and misses_nothing(:filled(fill, 0), puzzle, opening)
+    some(:no_fill) => misses_nothing(:no_fill(0), puzzle, opening)
     some(:over_budget) | some(:out_of_retries) | none => true
   }
 }

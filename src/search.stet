@@ -14,7 +14,17 @@ pub type Opening = List<Rank>
 // How many words a branch may place after its opening, counting those that it takes back.
 pub type Budget = Int where it >= 1
 
-pub type Finding = filled(Fill) | no_fill | over_budget
+// How many words a branch did place, counted in the same way.
+pub type Placed = Int where it >= 0
+
+pub type Finding = filled(Fill, Placed) | no_fill(Placed) | over_budget
+
+pub fn Finding.placed(self, budget: Budget) -> Placed {
+  match self {
+    :filled(_, placed) | :no_fill(placed) => placed
+    :over_budget => budget
+  }
+}
 
 pub type Searcher { pub readonly index: WordIndex, start: Candidates? }
   claim every fill: Fill {
@@ -55,8 +65,8 @@ pub spec fn misses_nothing(finding: Finding, puzzle: Puzzle, opening: [Rank]) ->
   every other: Fill {
     if is_in_branch(other, puzzle, opening) {
       match finding {
-        :filled(fill) => not beats(other, fill)
-        :no_fill => false
+        :filled(fill, _) => not beats(other, fill)
+        :no_fill(_) => false
         :over_budget => true
       }
     }
@@ -74,7 +84,7 @@ pub fn Searcher.new(puzzle: Puzzle) -> Searcher {
 // Every call starts afresh, so a branch ends the same way whichever worker gets it, and whenever.
 pub fn Searcher.search(self, opening: Opening, budget: Budget) -> Finding {
   claim misses_nothing(result, @index.puzzle, opening)
-  claim if result is :filled(fill)
+  claim if result is :filled(fill, _)
       and grid.only_cross(@index.puzzle.grid.slots)
       and is_opening_of(@index.puzzle, opening) {
     is_in_branch(fill, @index.puzzle, opening)
@@ -85,7 +95,7 @@ pub fn Searcher.search(self, opening: Opening, budget: Budget) -> Finding {
   claim before complete(_, _, _, allowed) { allowed == budget }
   claim if result is :over_budget { complete returned :over_budget }
 
-  candidates = @candidates_after(opening) else return :no_fill
+  candidates = @candidates_after(opening) else return :no_fill(0)
   complete(@index, candidates, opening, budget)
 }
 
@@ -157,7 +167,7 @@ fn complete(
   }
 
   claim misses_nothing(result, index.puzzle, old fill)
-  claim if result is :filled(found) and (old candidates).is_settled_on(index, old fill) {
+  claim if result is :filled(found, _) and (old candidates).is_settled_on(index, old fill) {
     is_in_branch(found, index.puzzle, old fill)
   }
 
@@ -182,7 +192,7 @@ fn complete(
     decreases (budget - placements, before_each.size)
 
     word = candidates.next_word(index, fill.size, last_tried) else {
-      candidates.undo(before_each.pop() else return :no_fill)
+      candidates.undo(before_each.pop() else return :no_fill(placements))
       last_tried = fill.pop()
       continue
     }
@@ -201,5 +211,5 @@ fn complete(
   }
 
   proof settled_words_are_a_fill(candidates, index, fill)
-  :filled(fill)
+  :filled(fill, placements)
 }

@@ -21,10 +21,10 @@ test "it answers each assignment in turn, with a fresh budget" with scenarios {
     expect result.exit_code == 0
     expect replies == [
       :ready,
-      :done(:filled([0, 1, 2, 3])),
-      :done(:no_fill),
+      :done(:filled([0, 1, 2, 3], 3)),
+      :done(:no_fill(0)),
       :done(:over_budget),
-      :done(:filled([0, 1, 2, 3])),
+      :done(:filled([0, 1, 2, 3], 3)),
     ]
   })
 }
