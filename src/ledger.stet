@@ -1,12 +1,34 @@
 // Records how each branch ended, and decides from that which branches still matter and what the
 // answer is. Branches are numbered so that a lower one's fills all beat a higher one's.
 import ./puzzle { Fill }
+import ./search { Placed }
 
-pub type Outcome = filled(Fill) | no_fill | over_budget | out_of_retries
+pub type Outcome = filled(Fill, Placed) | no_fill(Placed) | over_budget(Placed) | out_of_retries
+
+// How much searching an answer took.
+pub data Stats {
+  branches: Int = 0,
+  searched: Int = 0,
+  placed: i128 = 0,         // a few of the largest budgets would overflow an Int
+  longest: Placed? = none,  // the most words that a finished branch placed
+}
+
+pub fn Stats.plus(self, other: Stats) -> Stats {
+  Stats {
+    branches: @branches + other.branches,
+    searched: @searched + other.searched,
+    placed: @placed + other.placed,
+    longest: if (@longest, other.longest) is (some(a), some(b)) {
+      max(a, b)
+    } else {
+      @longest else other.longest
+    },
+  }
+}
 
 // The best fill found, and how many branches before it weren't searched to their end. If there's no
 // fill, the counts are of all the branches.
-pub data Answer { fill: Fill?, over_budget: Size, out_of_retries: Size }
+pub data Answer { fill: Fill?, over_budget: Size, out_of_retries: Size, stats: Stats }
 
 // A branch that's been handed out, and how many attempts at it have failed so far.
 pub data Turn { branch: Size, failures: Size }
@@ -23,7 +45,7 @@ pub type Ledger {
   claim every branch in 0..@first_filled { not has_fill(@outcomes[branch]) }
   claim @first_filled == @outcomes.size or has_fill(@outcomes[@first_filled])
 
-spec fn has_fill(outcome: Outcome?) -> Bool { outcome is some(:filled(_)) }
+spec fn has_fill(outcome: Outcome?) -> Bool { outcome is some(:filled(_, _)) }
 
 spec fn has_fill_before(outcomes: [Outcome?], branch: Int) -> Bool {
   any earlier in 0..outcomes.size { earlier < branch and has_fill(outcomes[earlier]) }
@@ -114,7 +136,7 @@ pub fn Ledger.record(edit self, branch: Size, take outcome: Outcome) {
     @outcomes[other] == if other == branch { some(old outcome) } else { (old @outcomes)[other] }
   }
 
-  if outcome is :filled(_) { @first_filled = min(@first_filled, branch) }
+  if outcome is :filled(_, _) { @first_filled = min(@first_filled, branch) }
   @outcomes[branch] = outcome
 }
 
@@ -138,7 +160,7 @@ pub fn Ledger.answer(self) -> Answer? {
   // The fill is the earliest branch's that has one, and only the branches before it are counted.
   claim if result is some(answer) {
     every branch in 0..@outcomes.size {
-      if @outcomes[branch] is some(:filled(fill)) and not has_fill_before(@outcomes, branch) {
+      if @outcomes[branch] is some(:filled(fill, _)) and not has_fill_before(@outcomes, branch) {
         answer.fill == fill and counts_match(answer, @outcomes[..branch])
       }
     }
@@ -151,14 +173,38 @@ pub fn Ledger.answer(self) -> Answer? {
   if not @has_answer() { return none }
   earlier = @outcomes[..@first_filled]
   Answer {
-    fill: if @outcomes.get(@first_filled) is some(some(:filled(fill))) { fill } else { none },
-    over_budget: earlier.count(outcome => outcome is some(:over_budget)),
+    fill: if @outcomes.get(@first_filled) is some(some(:filled(fill, _))) { fill } else { none },
+    over_budget: earlier.count(outcome => outcome is some(:over_budget(_))),
     out_of_retries: earlier.count(outcome => outcome is some(:out_of_retries)),
+    stats: @stats(),
   }
 }
 
+// A beaten branch isn't counted even if it has ended, since that depends on the workers' timing.
+fn Ledger.stats(self) -> Stats {
+  counted = @outcomes.first_items(@first_filled + 1)
+  Stats {
+    branches: @outcomes.size,
+    searched: counted.count(outcome => outcome is not some(:out_of_retries)),
+    placed: counted.sum(placed_by),
+    longest: counted.filter_map(placed_to_finish).max(),
+  }
+}
+
+fn placed_by(outcome: Outcome?) -> i128 {
+  match outcome {
+    some(:filled(_, placed) | :no_fill(placed) | :over_budget(placed)) => placed
+    some(:out_of_retries) | none => 0
+  }
+}
+
+// Returns none unless the branch found a fill, or found that it has none.
+fn placed_to_finish(outcome: Outcome?) -> Placed? {
+  if outcome is some(:filled(_, placed) | :no_fill(placed)) { placed } else { none }
+}
+
 spec fn counts_match(answer: Answer, outcomes: [Outcome?]) -> Bool {
-  answer.over_budget == outcomes.count(outcome => outcome is some(:over_budget))
+  answer.over_budget == outcomes.count(outcome => outcome is some(:over_budget(_)))
     and answer.out_of_retries == outcomes.count(outcome => outcome is some(:out_of_retries))
 }
 
@@ -183,8 +229,9 @@ pub proof fn order_makes_no_difference(a: Ledger, b: Ledger) {
 pub proof fn certain_answers_hide_nothing(ledger: Ledger, branch: Size) {
   require branch < ledger.outcomes.size
   claim if ledger.answer() is some(answer) and answer.is_certain() {
-    ledger.outcomes[branch] is some(:no_fill)
-      or (answer.fill is some(fill)
-        and any winner in 0..=branch { ledger.outcomes[winner] == :filled(fill) })
+    ledger.outcomes[branch] is some(:no_fill(_))
+      or (answer.fill is some(fill) and any winner in 0..=branch {
+        ledger.outcomes[winner] is some(:filled(found, _)) and found == fill
+      })
   }
 }

@@ -9,17 +9,18 @@ fn all_started(branch_count: Size) -> Ledger {
 
 test "a fill beats only later branches, and waits for the earlier ones" {
   var ledger = all_started(3)
-  ledger.record(1, :filled([7]))
+  ledger.record(1, :filled([7], 9))
   expect not ledger.is_beaten(0) and not ledger.is_beaten(1) and ledger.is_beaten(2)
   expect ledger.answer() is none
-  ledger.record(0, :filled([3]))
-  expect ledger.answer() == Answer { fill: [3], over_budget: 0, out_of_retries: 0 }
+  ledger.record(0, :filled([3], 4))
+  stats = Stats { branches: 3, searched: 1, placed: 4, longest: 4 }
+  expect ledger.answer() == Answer { fill: [3], over_budget: 0, out_of_retries: 0, stats }
 }
 
 test "no branch is started once it's beaten" {
   var ledger = Ledger.new(3)
   expect ledger.start_next()?.branch == 0
-  ledger.record(0, :filled([3]))
+  ledger.record(0, :filled([3], 4))
   expect ledger.start_next() is none
 }
 
@@ -35,15 +36,17 @@ test "branches that are put back come first, earliest first, with their failures
 
 test "only branches before the fill put it in doubt" {
   var ledger = all_started(4)
-  ledger.record(3, :over_budget)
+  ledger.record(3, :over_budget(10))
   ledger.record(2, :out_of_retries)
-  ledger.record(1, :filled([7]))
+  ledger.record(1, :filled([7], 9))
   ledger.record(0, :out_of_retries)
-  expect ledger.answer() == Answer { fill: [7], over_budget: 0, out_of_retries: 1 }
+  stats = Stats { branches: 4, searched: 1, placed: 9, longest: 9 }
+  expect ledger.answer() == Answer { fill: [7], over_budget: 0, out_of_retries: 1, stats }
 }
 
 test "with no branches, there's certainly no fill" {
-  expect Ledger.new(0).answer() == Answer { fill: none, over_budget: 0, out_of_retries: 0 }
+  expect Ledger.new(0).answer()
+    == Answer { fill: none, over_budget: 0, out_of_retries: 0, stats: Stats {} }
 }
 
 test "branches that end in any order give the answer of one worker" (
@@ -61,4 +64,19 @@ test "branches that end in any order give the answer of one worker" (
   }
 
   expect alone.answer() is not none and together.answer() == alone.answer()
+}
+
+test "two searches add up, and the longest branch is the longest in either" {
+  (first, second, longest): (Placed?, Placed?, Placed?) =
+    each((none, none, none), (0, none, 0), (none, 0, 0), (3, 5, 5), (5, 3, 5))
+  a = Stats { branches: 4, searched: 2, placed: 10, longest: first }
+  b = Stats { branches: 3, searched: 1, placed: 20, longest: second }
+  expect a.plus(b) == Stats { branches: 7, searched: 3, placed: 30, longest }
+}
+
+test "the words are added up exactly, however large the budget is" {
+  var ledger = all_started(2)
+  ledger.record(0, :over_budget(2))
+  ledger.record(1, :over_budget(Int.max_value() - 1))
+  expect ledger.answer()?.stats.placed == i128(Int.max_value()) + 1
 }

@@ -8,7 +8,7 @@ import sockets
 import system
 import ./branches
 import ./grid { Grid }
-import ./ledger { Answer }
+import ./ledger { Answer, Stats }
 import ./pool
 import ./puzzle { Puzzle }
 import ./report
@@ -30,6 +30,7 @@ data Options {
   by_score: Bool,             // rank the words by their scores, as in OREO;50, highest first
   min_score: MinScore?,       // leave out the words that score less than this
   cleanest: Bool,             // look for the fill whose lowest score is highest
+  stats: Bool,                // end the answer with how much searching it took
 }
 
 Options is cli.Cli { grid as "GRID", words as "WORDS", workers as "-j --workers" }
@@ -151,6 +152,10 @@ fn find_answer(puzzle: Puzzle, options: Options) -> Answer {
   found else fail Failure { exit_code: broke_down, message: "there's no worker to search with" }
 }
 
+fn with_stats(text: Str, stats: Stats, options: Options) -> Text {
+  if options.stats { text + report.stats_line(stats) } else { text }
+}
+
 fn print(text: Str) {
   io.write_stdout(text) catch e {
     fail Failure { exit_code: broke_down, message: "the output is incomplete: {e}" }
@@ -164,7 +169,9 @@ fn run_without_scores(options: Options) -> u8 {
 
   // It prints the search's answer, and exits with that answer's code.
   claim before io.write_stdout(printed) {
-    any find_answer(searched, _) returned answer { printed == report.text(searched, answer) }
+    any find_answer(searched, _) returned answer {
+      printed == with_stats(report.text(searched, answer), answer.stats, options)
+    }
   }
 
   claim if succeeds {
@@ -173,7 +180,7 @@ fn run_without_scores(options: Options) -> u8 {
 
   puzzle = read_puzzle(options)
   answer = find_answer(puzzle, options)
-  print(report.text(puzzle, answer))
+  print(with_stats(report.text(puzzle, answer), answer.stats, options))
   report.verdict(answer).exit_code
 }
 
@@ -206,8 +213,8 @@ fn search_from(min_score: MinScore?, inputs: Inputs, options: Options) -> Round 
 }
 
 // `best` is the last round with a fill. `final_search` is the answer of the one after it, or none
-// if every entry is written.
-data Cleanest { best: Round, final_search: Answer? }
+// if every entry is written. `stats` adds up all the searches.
+data Cleanest { best: Round, final_search: Answer?, stats: Stats }
 
 // Searches above each fill's floor in turn, until a search finds no fill.
 fn raise_floor(take first: Round, inputs: Inputs, options: Options) -> Cleanest {
@@ -243,7 +250,7 @@ fn raise_floor(take first: Round, inputs: Inputs, options: Options) -> Cleanest 
     }
   }
 
-  var best = first
+  var stats = first.answer.stats, best = first
   while best.answer.fill is some(fill) and best.scored.floor(fill) is some(floor) {
     invariant if search_from.calls.size == 0 {
       identical(best, old first)
@@ -254,11 +261,12 @@ fn raise_floor(take first: Round, inputs: Inputs, options: Options) -> Cleanest 
     prove best.is_just_below(floor.score + 1)
     Log.line("gridfill: found a fill with lowest score {floor.score}")
     next = search_from(floor.score + 1, inputs, options)
-    if next.answer.fill is none { return Cleanest { best, final_search: next.answer } }
+    stats = stats.plus(next.answer.stats)
+    if next.answer.fill is none { return Cleanest { best, final_search: next.answer, stats } }
     best = next
   }
 
-  Cleanest { best, final_search: none }
+  Cleanest { best, final_search: none, stats }
 }
 
 fn run_with_scores(options: Options) -> u8 {
@@ -276,12 +284,16 @@ fn run_with_scores(options: Options) -> u8 {
   // It prints the cleanest fill, or else the only search's answer, and exits with its code.
   claim before io.write_stdout(printed) {
     (last raise_floor returned found
-        and printed
-          == report.cleanest_text(found.best.scored, found.best.answer, found.final_search))
+        and printed == with_stats(
+          report.cleanest_text(found.best.scored, found.best.answer, found.final_search),
+          found.stats,
+          options,
+        ))
       or (search_from.calls.size == 1
         and last search_from returned only
         and (not options.cleanest or only.answer.fill is none)
-        and printed == report.scored_text(only.scored, only.answer))
+        and printed
+          == with_stats(report.scored_text(only.scored, only.answer), only.answer.stats, options))
   }
 
   claim if succeeds {
@@ -296,12 +308,12 @@ fn run_with_scores(options: Options) -> u8 {
   inputs = read_with_scores(options)
   round = search_from(options.min_score, inputs, options)
   if not options.cleanest or round.answer.fill is none {
-    print(report.scored_text(round.scored, round.answer))
+    print(with_stats(report.scored_text(round.scored, round.answer), round.answer.stats, options))
     return report.verdict(round.answer).exit_code
   }
 
-  Cleanest { best, final_search } = raise_floor(round, inputs, options)
-  print(report.cleanest_text(best.scored, best.answer, final_search))
+  Cleanest { best, final_search, stats } = raise_floor(round, inputs, options)
+  print(with_stats(report.cleanest_text(best.scored, best.answer, final_search), stats, options))
   report.cleanest_exit_code(best.answer, final_search)
 }
 

@@ -391,6 +391,106 @@ test "a floor can go from the lowest score to the highest" with scenarios {
   })
 }
 
+const longest_placed = "The longest finished branch placed"
+
+test "--stats ends the answer with how much searching it took" with scenarios {
+  with_files("#.. TON ..#", "at he to how ow en", () => {
+    expect run_command("grid words --stats --branches 1") == CommandResult {
+      stdout: fill_text(
+        "#HE TON OW#",
+        ["1-Across HE", "1-Down HOW", "2-Down EN", "3-Across TON", "3-Down TO", "4-Across OW"],
+        [is_earliest, "Searched 1 of 1 branch and placed 6 words. {longest_placed} 6."],
+      ),
+    }
+  })
+}
+
+test "--stats counts neither an opening's words nor the branches after the fill" with scenarios {
+  (words, options, line) = each(
+    (
+      "so in on no to at as if",
+      "--branches 2",
+      "Searched 6 of 7 branches and placed 3 words. {longest_placed} 3.",
+    ),
+    ("at as so to", "", "Searched 1 of 2 branches and placed 0 words. {longest_placed} 0."),
+  )
+
+  with_files(".. ..", words, () => {
+    entries = ["1-Across AT", "1-Down AS", "2-Down TO", "3-Across SO"]
+    expect run_command("grid words --stats {options} -j {each(1, 7)}")
+      == CommandResult { stdout: fill_text("AT SO", entries, [is_earliest, line]) }
+  })
+}
+
+test "with no fill, --stats counts every branch" with scenarios {
+  with_files("..#..#..#..#..#..#..#..", "ah am an as at be by", () => {
+    expect run_command("grid words --stats --branches 2 -j 3") == no_fill(
+      "There is no fill.\nSearched 7 of 7 branches and placed 8,652 words. {longest_placed} 1,236."
+    )
+  })
+}
+
+test "a branch that runs out of budget is searched with all of it, but isn't finished"
+    with scenarios {
+  (rows, words, options, lost, line) = each(
+    (
+      ".. ..",
+      "so in on no to at as if",
+      "--branches 1 --budget 1",
+      "1 branch",
+      "Searched 1 of 1 branch and placed 1 word.",
+    ),
+    (
+      "..#..#..#..#..",
+      "ah am an as",
+      "--branches 5 --budget 5 -j 2",
+      "3 branches",
+      "Searched 6 of 6 branches and placed 21 words. The longest finished branch placed 2.",
+    ),
+  )
+
+  with_files(rows, words, () => {
+    expect run_command("grid words --stats {options}") == CommandResult {
+      exit_code: 4,
+      stdout: "No fill was found, but there may be one: {lost} ran out of budget.\n{line}\n",
+    }
+  })
+}
+
+test "--stats has its line even if the split leaves no branches" with scenarios {
+  with_files("Q.", "at", () => {
+    blame = "There is no fill: no word in the list fits 1-Across."
+    expected = no_fill("{blame}\nSearched 0 of 0 branches and placed 0 words.")
+    expect run_command("grid words --stats") == expected
+    write_file("words", "at;50")
+    expect run_command("grid words --stats {each("--by-score", "--cleanest")}") == expected
+  })
+}
+
+test "--stats adds up all the searches of --cleanest" with scenarios {
+  with_files(".. ..", "is;35 in;90 so;51 no;90 at;50 as;50 to;50", () => {
+    expect run_command("grid words --stats --branches 1 --cleanest") == CommandResult {
+      stdout: fill_text(
+        "AT SO",
+        ["1-Across AT 50", "1-Down AS 50", "2-Down TO 50", "3-Across SO 51"],
+        [
+          "Lowest score 50 at 1-Across, average 50.3.",
+          is_earliest,
+          is_cleanest,
+          "Searched 3 of 3 branches and placed 9 words. {longest_placed} 5.",
+        ],
+      ),
+      stderr: progress([35, 50]),
+    }
+  })
+}
+
+test "--stats prints nothing for bad input" with scenarios {
+  with_files("#", "at", () => {
+    expect run_command("grid words --stats") == refusal("grid: the grid has no slots")
+  })
+}
+
 // Runs a test's commands on a machine that has the puzzle's files. `scene` gets the command line.
 fn with_puzzle(puzzle: Puzzle, scene: fn(Str)) {
   rows = puzzle.grid.squares.chunks(puzzle.grid.width).map(row => row.utf8_lossy())

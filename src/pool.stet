@@ -41,7 +41,7 @@ pub fn find_answer(puzzle: Puzzle, openings: [Opening], settings: Settings) -> A
 
   // No fill is recorded, and so none can cancel a branch, unless it's a real one of that branch.
   claim before Branches.record(branch, outcome) {
-    if outcome is :filled(fill) {
+    if outcome is :filled(fill, _) {
       branch < openings.size and is_in_branch(fill, puzzle, openings[branch])
     }
   }
@@ -130,7 +130,7 @@ fn Work.keep_a_worker_busy(self, is_alone: Bool) {
     ) else continue
 
     Branches.record(turn.branch, outcome)
-    if outcome is :filled(_) or Branches.has_answer() { less_to_do.wake_all() }
+    if outcome is :filled(_, _) or Branches.has_answer() { less_to_do.wake_all() }
   }
 
   if worker.take() is some(process) { process.stop() }
@@ -205,13 +205,13 @@ fn Work.see_through(self, edit worker: WorkerProcess?, turn: Turn, is_alone: Boo
   claim if result is some(outcome) and outcome is not :out_of_retries {
     last WorkerProcess.search(_, opening) returned finding
       and opening == @openings[turn.branch]
-      and is_same(outcome, finding)
+      and is_same(outcome, finding, @settings.budget)
   }
 
   branch = turn.branch
   var failures = turn.failures
   loop {
-    return outcome_of(@attempt(edit worker, @openings[branch])) catch fault {
+    return outcome_of(@attempt(edit worker, @openings[branch]), @settings.budget) catch fault {
       if tasks.is_canceled() { return none }
       if failures == @settings.retries {
         Log.line("gridfill: branch {branch + 1}: {fault}, and there are no retries left")
@@ -238,19 +238,19 @@ fn pause_before(retry: Int, failure: LogLine) -> Bool {
   tasks.sleep(pause) is :woke
 }
 
-spec fn is_same(outcome: Outcome, finding: Finding) -> Bool {
+spec fn is_same(outcome: Outcome, finding: Finding, budget: Budget) -> Bool {
   match finding {
-    :filled(fill, _) => outcome == :filled(fill)
-    :no_fill(_) => outcome is :no_fill
-    :over_budget => outcome is :over_budget
+    :filled(fill, placed) => outcome == :filled(fill, placed)
+    :no_fill(placed) => outcome == :no_fill(placed)
+    :over_budget => outcome == :over_budget(budget)
   }
 }
 
-fn outcome_of(take finding: Finding) -> Outcome {
+fn outcome_of(take finding: Finding, budget: Budget) -> Outcome {
   match finding {
-    :filled(fill, _) => :filled(fill)
-    :no_fill(_) => :no_fill
-    :over_budget => :over_budget
+    :filled(fill, placed) => :filled(fill, placed)
+    :no_fill(placed) => :no_fill(placed)
+    :over_budget => :over_budget(budget)
   }
 }
 

@@ -1,5 +1,5 @@
 // Words the answer. Nothing here may depend on timing, such as a count of cancelled branches.
-import ./ledger { Answer }
+import ./ledger { Answer, Stats }
 import ./puzzle { Fill, Puzzle }
 import ./scores { MinScore, ScoredPuzzle }
 
@@ -58,6 +58,17 @@ pub fn cleanest_exit_code(answer: Answer, final_search: Answer?) -> u8 {
 
   is_in_doubt = final_search is some(doubtful) and not doubtful.is_certain()
   if is_in_doubt { Verdict.maybe_earliest.exit_code } else { verdict(answer).exit_code }
+}
+
+pub fn stats_line(stats: Stats) -> Text {
+  searched = "{stats.searched.with_commas()} of {stats.branches.with_noun("branch", "branches")}"
+  words = if stats.placed == 1 { "word" } else { "words" }
+  var line = "Searched {searched} and placed {stats.placed.text().with_commas()} {words}."
+  if stats.longest is some(most) {
+    line.add(" The longest finished branch placed {most.with_commas()}.")
+  }
+
+  line + "\n"
 }
 
 // `ending` gives what follows each slot's word.

@@ -1,7 +1,7 @@
 import ./samples { inputs_of, puzzle_of }
 
 fn last_line(fill: Fill?, over_budget: Size, out_of_retries: Size) -> Text {
-  lines = text(puzzle_of("..", "at"), Answer { fill, over_budget, out_of_retries })
+  lines = text(puzzle_of("..", "at"), Answer { fill, over_budget, out_of_retries, stats: Stats {} })
   lines.lines().last() else panic("there's always a verdict")
 }
 
@@ -14,13 +14,13 @@ test last_line {
 }
 
 test "a slot that no word fits is named" {
-  answer = Answer { fill: none, over_budget: 0, out_of_retries: 0 }
+  answer = Answer { fill: none, over_budget: 0, out_of_retries: 0, stats: Stats {} }
   expect text(puzzle_of(".. #X", "at"), answer)
     == "There is no fill: no word in the list fits 2-Down.\n"
 }
 
 test "a slot isn't blamed while there may be a fill" {
-  answer = Answer { fill: none, over_budget: 0, out_of_retries: 1 }
+  answer = Answer { fill: none, over_budget: 0, out_of_retries: 1, stats: Stats {} }
   expect text(puzzle_of(".. #X", "at"), answer)
     == "No fill was found, but there may be one: 1 branch ran out of retries.\n"
 }
@@ -28,7 +28,7 @@ test "a slot isn't blamed while there may be a fill" {
 // The line above the verdict.
 fn summary(rows: Str, words: Str, fill: Fill) -> Text {
   scored = ScoredPuzzle.new(inputs_of(rows, words), none)
-  lines = scored_text(scored, Answer { fill, over_budget: 1, out_of_retries: 0 })
+  lines = scored_text(scored, Answer { fill, over_budget: 1, out_of_retries: 0, stats: Stats {} })
   lines.lines().last_items(2)[0]
 }
 
@@ -67,9 +67,18 @@ test "the last line of --cleanest has the final search's reasons, and either dou
   )
 
   scored = ScoredPuzzle.new(inputs_of("..", "at;50"), none)
-  answer = Answer { fill: [0], over_budget: each(0, 5), out_of_retries: 0 }
-  final_search = Answer { fill: none, over_budget, out_of_retries }
+  answer = Answer { fill: [0], over_budget: each(0, 5), out_of_retries: 0, stats: Stats {} }
+  final_search = Answer { fill: none, over_budget, out_of_retries, stats: Stats {} }
   expect cleanest_text(scored, answer, final_search) == "{scored_text(scored, answer)}{expected}\n"
   expect cleanest_exit_code(answer, final_search)
     == if answer.over_budget + over_budget + out_of_retries > 0 { 3 } else { 0 }
+}
+
+test "the line of --stats has commas, and is singular only for 1" {
+  expect stats_line(Stats { branches: 2000, searched: 1001, placed: 1_234_567, longest: 1000 })
+    == "Searched 1,001 of 2,000 branches and placed 1,234,567 words. "
+      + "The longest finished branch placed 1,000.\n"
+  expect stats_line(Stats { branches: 1 }) == "Searched 0 of 1 branch and placed 0 words.\n"
+  expect stats_line(Stats { branches: 2, searched: 1, placed: 1 })
+    == "Searched 1 of 2 branches and placed 1 word.\n"
 }

@@ -44,10 +44,10 @@ pub proof fn searches_find_the_earliest(
 // What's known of an outcome: the search missed nothing, and the pool has checked its fill.
 spec fn is_true_of(outcome: Outcome?, puzzle: Puzzle, opening: Opening) -> Bool {
   match outcome {
-    some(:filled(fill)) =>
-      is_in_branch(fill, puzzle, opening) and misses_nothing(:filled(fill, 0), puzzle, opening)
-    some(:no_fill) => misses_nothing(:no_fill(0), puzzle, opening)
-    some(:over_budget) | some(:out_of_retries) | none => true
+    some(:filled(fill, placed)) =>
+      is_in_branch(fill, puzzle, opening) and misses_nothing(:filled(fill, placed), puzzle, opening)
+    some(:no_fill(placed)) => misses_nothing(:no_fill(placed), puzzle, opening)
+    some(:over_budget(_)) | some(:out_of_retries) | none => true
   }
 }
 
@@ -89,7 +89,7 @@ pub proof fn beaten_branches_cannot_win(
   require is_in_branch(lost, puzzle, openings[branch])
   claim if ledger.is_beaten(branch) {
     any outcome in ledger.outcomes {
-      outcome is some(:filled(fill)) and puzzle.is_fill(fill) and fill < lost
+      outcome is some(:filled(fill, _)) and puzzle.is_fill(fill) and fill < lost
     }
   }
 }
