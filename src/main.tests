@@ -622,6 +622,46 @@ test "--cleanest prints the earliest of the model's fills with the highest floor
   })
 }
 
+// Runs a test's commands on a random puzzle with a scored list. `scene` gets the command line.
+fn with_any_score_option(seed: u32, wanted: Few, scene: fn(Str)) {
+  puzzle = if seed % 2 == 0 { random_puzzle(seed) } else { themed_puzzle(seed) }
+  with_puzzle(puzzle, command => {
+    write_scored(scored_lines(puzzle, seed))
+    scene("{command} --branches {wanted} {each("", "--by-score --min-score 2", "--cleanest")}")
+  })
+}
+
+test "--stats adds one line and changes nothing else, on any budget and workers" (
+  seed: u32,
+  wanted: Few,
+  budget: Few?,
+) with scenarios {
+  with_any_score_option(seed, wanted, command => {
+    limited = "{command} --budget {budget else 100_000}"
+    plain = run_command("{limited} -j 1")
+    result = run_command("{limited} -j 1 --stats")
+    line = result.stdout.lines().last() else panic("there's always a verdict")
+    expect line.starts_with("Searched ")
+    expect result == CommandResult { ..plain, stdout: "{plain.stdout}{line}\n" }
+    expect run_command("{limited} -j 4 --stats") == result
+  })
+}
+
+test "a budget of the longest finished branch gives the same fill and verdict" (
+  seed: u32,
+  wanted: Few,
+  budget: Few?,
+) with scenarios {
+  with_any_score_option(seed, wanted, command => {
+    first = run_command("{command} --budget {budget else 100_000} -j 2 --stats")
+    (answer, some(line)) = first.stdout.cut_text("Searched ") else panic("it has no stats")
+    (_, number) = line.cut_text("{longest_placed} ")
+    longest = (number else "0").trim_suffix(".\n").replace(",", "").to_int() else panic("{line}")
+    expect run_command("{command} --budget {max(longest, 1)} -j 1")
+      == CommandResult { ..first, stdout: answer }
+  })
+}
+
 test "in many of the random puzzles, the cleanest fill isn't the earliest" {
   differing = List.filled_by(100, seed => u32(seed)).count(seed => {
     puzzle = random_puzzle(seed)

@@ -470,7 +470,7 @@ test "an interrupt stops workers that are busy, frozen or waiting to retry" with
 
   with_parts(parts, () => {
     signal = each(unix.SignalKind.int, :term, :hup)
-    process = start_command("grid words -j 4 --retries 9")
+    process = start_command("grid words -j 4 --retries 9 {each("", "--stats")}")
     wait(2s)
     expect is_being_searched(0) and is_being_searched(1)
     logged = process.stderr()
@@ -519,7 +519,7 @@ test "an interrupt in a later search of --cleanest prints no fill" with scenario
   with_parts([Part { ending: :no_fill, time: 5s }, Part { ending: :filled }], () => {
     write_scores()
     signal = each(unix.SignalKind.int, :term, :hup)
-    process = start_command("grid words --cleanest -j 2")
+    process = start_command("grid words --cleanest -j 2 {each("", "--stats")}")
     wait(7s)
     expect process.stderr() == found_a_fill and is_being_searched(0) and not is_being_searched(1)
     process.signal(signal)
@@ -533,9 +533,58 @@ test "a later search of --cleanest that's left with no worker prints no fill" wi
   parts = [Part { ending: :no_fill }, Part { ending: :filled }]
   with_parts_on(Machine { room: 1, dud: each(Dud.all) }, parts, () => {
     write_scores()
-    result = run_command("grid words --cleanest -j 1")
+    result = run_command("grid words --cleanest -j 1 {each("", "--stats")}")
     expect result.exit_code == 5 and result.stdout == ""
     expect result.stderr.starts_with(found_a_fill)
     expect result.stderr.ends_with("gridfill: there's no worker to search with\n")
+  })
+}
+
+test "--stats leaves out failed attempts, lost branches and those that a fill beats"
+    with scenarios {
+  parts = [
+    Part { ending: :no_fill, placed: 20, mishaps: [:crash] },
+    Part { ending: :no_fill, placed: 300, mishaps: [:crash, :freeze] },
+    Part { ending: :over_budget },
+    Part { ending: :filled, placed: 1, time: 5s },
+    Part { ending: each(Ending.all), placed: 4000 },
+  ]
+
+  with_parts(parts, () => {
+    expect run_command("grid words --stats --retries 1 -j {each(1, 5)}").stdout.lines().last()
+      == "Searched 3 of 5 branches and placed 100,021 words. The longest finished branch placed 20."
+  })
+}
+
+// Works out the line of --stats from the ticket's words, for a budget of 9 and one retry.
+fn expected_stats(parts: [Part]) -> Text {
+  var searched = 0, placed = 0, finished = List<Int>()
+  for part in parts {
+    if part.mishaps.size > 1 { continue }
+    searched += 1
+    placed += if part.ending is :over_budget { 9 } else { part.placed }
+    if part.ending is not :over_budget { finished.push(part.placed) }
+    if part.ending is :filled { break }
+  }
+
+  longest = finished.max().map(most => " The longest finished branch placed {most}.") else ""
+  "Searched {searched} of {parts.size} branches and placed {placed.with_noun("word")}.{longest}"
+}
+
+type FewWords = Int where 0 <= it <= 9
+type CountedScript = List<(Ending, Pace, Mishaps, FewWords)> where 2 <= it.size <= 7
+
+test "whatever the workers do, the stats are the model's" (script: CountedScript, workers: Workers)
+    with scenarios {
+  parts = script.map(((ending, pace, mishaps, placed)) => Part {
+    ending,
+    time: pace.time,
+    mishaps,
+    placed,
+  })
+
+  with_parts(parts, () => {
+    result = run_command("grid words --stats -j {workers} --budget 9 --retries 1 --timeout 1s")
+    expect result.stdout.lines().last() == expected_stats(parts)
   })
 }

@@ -39,3 +39,9 @@ out, err = run(grid, lines, "--by-score", "--cleanest")
 assert all(scores[entry] == 50 for entry in entries_of(out.split()[:SIZE])), out
 assert out.endswith(", average 50.0.\nThis is the earliest fill.\nNo fill is cleaner.\n"), out
 assert err.endswith("gridfill: found a fill with lowest score 50\n"), err
+
+# --stats adds one line, whose last number is enough budget for the same answer.
+answer, line = run(grid, lines, "--by-score", "--cleanest", "--stats")[0].split("Searched ")
+longest = line.split()[-1].rstrip(".").replace(",", "")
+assert answer == out, answer
+assert run(grid, lines, "--by-score", "--cleanest", "--budget", longest) == (out, err)

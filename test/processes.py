@@ -104,6 +104,16 @@ def test_any_number_of_workers_agree():
         assert finish(start(*PLANTED, "-j", workers)) == (3, answer, "")
 
 
+def test_stats_are_the_same_with_more_workers_and_a_killed_one():
+    code, out, err = finish(start(*PLANTED, "--stats", "-j", "1"))
+    assert (code, out.split("Searched ")[0], err) == (3, answer, ""), (code, out, err)
+    command = start(*PLANTED, "--stats", "-j", "2")
+    killed, _ = workers_of(command, 2)
+    wait_for_a_branch(killed)
+    os.kill(killed, signal.SIGKILL)
+    assert finish(command)[:2] == (3, out)
+
+
 def test_no_worker_outlives_an_answer():
     command = start(*PLANTED, "-j", "2")
     workers = workers_of(command, 2)
