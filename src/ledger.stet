@@ -14,6 +14,8 @@ pub data Stats {
 }
 
 pub fn Stats.plus(self, other: Stats) -> Stats {
+  claim (result.longest else -1) == max(@longest else -1, other.longest else -1)
+
   Stats {
     branches: @branches + other.branches,
     searched: @searched + other.searched,
@@ -170,6 +172,17 @@ pub fn Ledger.answer(self) -> Answer? {
     answer.fill is none and counts_match(answer, @outcomes)
   }
 
+  // The stats count the fill's own branch too, and none after it.
+  claim if result is some(answer) {
+    answer.stats.branches == @outcomes.size
+      and (has_fill_before(@outcomes, @outcomes.size) or stats_match(answer.stats, @outcomes))
+      and every branch in 0..@outcomes.size {
+        if has_fill(@outcomes[branch]) and not has_fill_before(@outcomes, branch) {
+          stats_match(answer.stats, @outcomes[..branch + 1])
+        }
+      }
+  }
+
   if not @has_answer() { return none }
   earlier = @outcomes[..@first_filled]
   Answer {
@@ -206,6 +219,26 @@ fn placed_to_finish(outcome: Outcome?) -> Placed? {
 spec fn counts_match(answer: Answer, outcomes: [Outcome?]) -> Bool {
   answer.over_budget == outcomes.count(outcome => outcome is some(:over_budget(_)))
     and answer.out_of_retries == outcomes.count(outcome => outcome is some(:out_of_retries))
+}
+
+spec fn stats_match(stats: Stats, outcomes: [Outcome?]) -> Bool {
+  stats.searched
+      == outcomes.count(outcome => outcome is some(:filled(_, _) | :no_fill(_) | :over_budget(_)))
+    and stats.placed == outcomes.sum(outcome => {
+      if outcome is some(:filled(_, words) | :no_fill(words) | :over_budget(words)) {
+        words
+      } else {
+        0
+      }
+    })
+    and (stats.longest is none or any outcome in outcomes {
+      outcome is some(:filled(_, words) | :no_fill(words)) and stats.longest == words
+    })
+    and every outcome in outcomes {
+      if outcome is some(:filled(_, words) | :no_fill(words)) {
+        stats.longest is some(most) and words <= most
+      }
+    }
 }
 
 // Says whether the fill is known to be the earliest, or if there's none, that none exists.

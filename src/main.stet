@@ -153,6 +153,8 @@ fn find_answer(puzzle: Puzzle, options: Options) -> Answer {
 }
 
 fn with_stats(text: Str, stats: Stats, options: Options) -> Text {
+  claim result.starts_with(text) and (options.stats or result == text)
+
   if options.stats { text + report.stats_line(stats) } else { text }
 }
 
@@ -216,6 +218,17 @@ fn search_from(min_score: MinScore?, inputs: Inputs, options: Options) -> Round 
 // if every entry is written. `stats` adds up all the searches.
 data Cleanest { best: Round, final_search: Answer?, stats: Stats }
 
+// It's the total of the first search and all the later ones so far.
+spec fn adds_up_searches(total: Stats, first: Stats) -> Bool {
+  later = search_from.calls.filter_map(call => call.result?.answer.stats)
+  total.branches == first.branches + later.sum(stats => stats.branches)
+    and total.searched == first.searched + later.sum(stats => stats.searched)
+    and total.placed == first.placed + later.sum(stats => stats.placed)
+    and (total.longest == first.longest or any stats in later { total.longest == stats.longest })
+    and (total.longest else -1) >= (first.longest else -1)
+    and every stats in later { (total.longest else -1) >= (stats.longest else -1) }
+}
+
 // Searches above each fill's floor in turn, until a search finds no fill.
 fn raise_floor(take first: Round, inputs: Inputs, options: Options) -> Cleanest {
   require first.answer.fill is not none
@@ -250,6 +263,9 @@ fn raise_floor(take first: Round, inputs: Inputs, options: Options) -> Cleanest 
     }
   }
 
+  // Every search counts once in the stats.
+  claim if succeeds { adds_up_searches(result.stats, (old first).answer.stats) }
+
   var stats = first.answer.stats, best = first
   while best.answer.fill is some(fill) and best.scored.floor(fill) is some(floor) {
     invariant if search_from.calls.size == 0 {
@@ -257,6 +273,8 @@ fn raise_floor(take first: Round, inputs: Inputs, options: Options) -> Cleanest 
     } else {
       last search_from returned latest and identical(latest, best)
     }
+
+    invariant adds_up_searches(stats, (old first).answer.stats)
 
     prove best.is_just_below(floor.score + 1)
     Log.line("gridfill: found a fill with lowest score {floor.score}")

@@ -2,7 +2,7 @@
 // relies on. Nothing here runs.
 import ./branches { is_split_of }
 import ./grid
-import ./ledger { Ledger, Outcome }
+import ./ledger { Ledger, Outcome, certain_answers_hide_nothing }
 import ./puzzle { Fill, Puzzle, is_entry, is_written }
 import ./scores { Floor, Inputs, ScoredPuzzle, clean_fills_survive_a_cut, ranks_in }
 import ./search { Budget, Opening, Searcher, is_in_branch, misses_nothing }
@@ -68,6 +68,10 @@ pub proof fn certain_answers_are_right(
   require is_from_run(ledger, puzzle, openings), puzzle.is_fill(other)
   claim if ledger.answer() is some(answer) and answer.is_certain() {
     answer.fill is some(fill) and fill <= other
+  }
+
+  if openings.find_where(opening => opening.is_prefix_of(other)) is some(branch) {
+    certain_answers_hide_nothing(ledger, branch)
   }
 }
 

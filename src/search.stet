@@ -94,6 +94,13 @@ pub fn Searcher.search(self, opening: Opening, budget: Budget) -> Finding {
   claim complete.calls.size <= 1
   claim before complete(_, _, _, allowed) { allowed == budget }
   claim if result is :over_budget { complete returned :over_budget }
+  claim if complete called {
+    last complete returned found and found == result
+  } else {
+    result is :no_fill(0)
+  }
+
+  claim result.placed(budget) <= budget
 
   candidates = @candidates_after(opening) else return :no_fill(0)
   complete(@index, candidates, opening, budget)
@@ -173,6 +180,7 @@ fn complete(
 
   claim Candidates.place.calls.size <= budget
   claim if result is :over_budget { Candidates.place.calls.size == budget }
+  claim if result is :filled(_, placed) | :no_fill(placed) { Candidates.place.calls.size == placed }
 
   var placements = 0, before_each = List<Checkpoint>(), last_tried: Rank? = none
   while fill.size < index.slots.size {
