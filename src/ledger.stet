@@ -1,5 +1,7 @@
 // Records how each branch ended, and decides from that which branches still matter and what the
 // answer is. Branches are numbered so that a lower one's fills all beat a higher one's.
+part proofs/ledger
+
 import ./puzzle { Fill }
 import ./search { Placed }
 

@@ -238,7 +238,7 @@ fn pause_before(retry: Int, failure: LogLine) -> Bool {
   tasks.sleep(pause) is :woke
 }
 
-spec fn is_same(outcome: Outcome, finding: Finding, budget: Budget) -> Bool {
+pub spec fn is_same(outcome: Outcome, finding: Finding, budget: Budget) -> Bool {
   match finding {
     :filled(fill, placed) => outcome == :filled(fill, placed)
     :no_fill(placed) => outcome == :no_fill(placed)

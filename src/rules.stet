@@ -2,10 +2,15 @@
 // relies on. Nothing here runs.
 import ./branches { is_split_of }
 import ./grid
-import ./ledger { Ledger, Outcome, certain_answers_hide_nothing }
+import ./ledger {
+  Ledger, Outcome, certain_answers_hide_nothing, finished_branches_decide, on_budget,
+}
+import ./pool { is_same }
 import ./puzzle { Fill, Puzzle, is_entry, is_written }
 import ./scores { Floor, Inputs, ScoredPuzzle, clean_fills_survive_a_cut, ranks_in }
-import ./search { Budget, Opening, Searcher, is_in_branch, misses_nothing }
+import ./search {
+  Budget, Opening, Searcher, a_budget_only_cuts_short, is_in_branch, misses_nothing,
+}
 
 // Every entry in a fill is either written in the grid or a word from the list, and none appears
 // twice unless that's allowed. `main.read_puzzle` gives only puzzles whose words are distinct.
@@ -96,6 +101,53 @@ pub proof fn beaten_branches_cannot_win(
       outcome is some(:filled(fill, _)) and puzzle.is_fill(fill) and fill < lost
     }
   }
+}
+
+// If no branch runs out of retries, the longest finished branch's number is budget enough for the
+// same fill and verdict. So is any budget between that and the first, as with `--cleanest`, where
+// the longest may be another search's.
+pub proof fn the_longest_branch_is_budget_enough(
+  searcher: Searcher,
+  openings: [Opening],
+  first: Ledger,
+  budget: Budget,
+  again: Ledger,
+  smaller: Budget,
+) {
+  require smaller <= budget,
+    first.outcomes.size == openings.size,
+    again.outcomes.size == openings.size
+  require every branch, opening in openings {
+    if first.outcomes[branch] is some(outcome) {
+      searcher.search(opening, budget) returns _
+        and is_same(outcome, searcher.search(opening, budget), budget)
+    }
+  }
+
+  require every branch, opening in openings {
+    if again.outcomes[branch] is some(outcome) {
+      searcher.search(opening, smaller) returns _
+        and is_same(outcome, searcher.search(opening, smaller), smaller)
+    }
+  }
+
+  claim if first.answer() is some(a)
+      and again.answer() is some(b)
+      and (a.stats.longest else 0) <= smaller {
+    a.fill == b.fill and a.over_budget == b.over_budget and a.out_of_retries == b.out_of_retries
+  }
+
+  prove every branch, opening in openings {
+    if first.outcomes[branch] is some(outcome) and again.outcomes[branch] is some(second) {
+      second == on_budget(outcome, smaller)
+    }
+  } by {
+    if first.outcomes[branch] is not none and again.outcomes[branch] is not none {
+      a_budget_only_cuts_short(searcher, opening, budget, smaller)
+    }
+  }
+
+  finished_branches_decide(first, again, smaller)
 }
 
 // No slot with a blank gets a word that scores below the minimum, and its score is the list's.
