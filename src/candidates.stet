@@ -528,6 +528,7 @@ inline fn letters_in_use(
     // Saying this saves a long search.
     invariant used & letters == used and left & letters == left
 
+    // A slot that's down to one word uses only that word's letter.
     invariant keeps_to_lone_word(used, group, words, position)
     invariant every letter in 0..64 {
       if has_bit(letters, letter) and is_in_use(group, words, occupied, position, letter) {

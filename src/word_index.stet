@@ -57,6 +57,7 @@ fn WordGroup.new(
   var sets = List<u64>.filled(length * letter_count * chunk_count, 0)
   for bit, rank in ranks {
     for position, byte in words[rank].bytes {
+      // The sets have the earlier words' letters, and this word's so far.
       invariant has_letters_before(bit, position, sets, words, length, ranks)
 
       proof adds_one_letter(bit, position, sets, words, length, ranks)

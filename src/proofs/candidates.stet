@@ -215,6 +215,7 @@ proof fn last_word_is_not_elsewhere(
       at < set_size(index, other) and (bit / 64 != at or has_bit(~chunk, bit % 64))
     }
   } by {
+    // The other slot's word has a bit in its own set, and that can't be the chunk's only bit.
     word_is_in_set(candidates, index, fill, other)
     one_bit_only(chunk, bit_in(index, fill, slot) % 64, bit_in(index, fill, other) % 64)
   }
