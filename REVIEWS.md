@@ -60,3 +60,44 @@ it can make a search for each different score, which hurts if the scores are cou
 
 It finds 20,000 fills in turn, in 82 s. With `--by-score` it prints the same in 0.01 s. A 5×5 with
 375,000 words, sorted from a score of 1 up to 100, took 6 s.
+
+## 2027-01-06, at 6df74c1
+No new bug. The code is that of the review above, so its two bugs still stand.
+
+### What was tried
+All of it with the release build, and where the review above didn't look.
+- What the command inherits: SIGCHLD ignored, every signal blocked, a closed standard input, an empty,
+  huge or non-UTF-8 environment, a deleted working folder, and limits on stack, memory and CPU time.
+- Files with odd names, links, a named pipe, a pipe that stalls for 70 s, a list cut short, lists and
+  grids joined together, and a fill fed back in as the grid. A list was overwritten during a search
+  whose workers were then all killed.
+- Ctrl-Z for 26 minutes with `--retries 0`, and 32 workers on one CPU with `--timeout 1s`.
+- Outputs that nobody reads, with an interrupt or a crash meanwhile. With standard error stalled, an
+  interrupt took 6.5 s to end the command, and left no worker.
+- Five million words and branches, a slot of 100,000 squares, and a grid with 10,000 slots.
+
+### For the owner to decide
+Each follows a rule in NOTES.md or a test, but could surprise a user.
+
+**Should a note that's only digits be refused?** README.md suggests putting your own lines above a
+published list. If yours lack a final newline, and its first word is all digits, the two lines run
+together with no warning.
+
+    printf 'oreo;50' > mine; echo '007;30' > published; cat mine published > words
+    echo ... > grid
+    gridfill grid words --by-score
+
+It says "There is no fill: no word in the list fits 1-Across.", since 007 is lost. In a grid of four
+blanks, OREO scores 50007.
+
+**Should an empty line between a grid's rows be refused?** It's skipped, so two drafts in one file are
+searched as one tall grid, with no warning.
+
+    printf '..\n..\n\n..\n..\n' > grid; printf '%s\n' at as so to is in no > words
+    gridfill grid words --allow-repeats
+
+Each 2×2 has a fill, but it says "There is no fill: no word in the list fits 1-Down."
+
+**Should a note have to be UTF-8?** NOTES.md says that a note "is always ignored", but one Latin-1
+letter in it, as from `printf 'at;50;caf\xe9\n'`, has the whole list refused. The message does give
+the line and the reason.
