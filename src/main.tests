@@ -211,6 +211,13 @@ test "a grid that can't be filled is refused, with the reason" with scenarios {
   })
 }
 
+test "two drafts in one file are refused, and not searched as one tall grid" with scenarios {
+  with_files(".. ..  .. ..", "at as so to is in no", () => {
+    expect run_command("grid words --allow-repeats")
+      == refusal("grid: line 3: a grid can't have an empty line between its rows")
+  })
+}
+
 test "the defaults are the ones in README.md" with scenarios {
   (option, default) =
     each(("--budget", "100000"), ("--branches", "64"), ("--timeout", "10s"), ("--retries", "3"))
