@@ -122,6 +122,17 @@ pub spec fn only_cross(slots: [Slot]) -> Bool {
   }
 }
 
+// Each line that's between two rows is a row too.
+spec fn has_no_gap(lines: [Str]) -> Bool {
+  every last in 0..lines.size {
+    every first in 0..last {
+      lines[first].trim_end().is_empty()
+        or lines[last].trim_end().is_empty()
+        or every between in first..last { not lines[between].trim_end().is_empty() }
+    }
+  }
+}
+
 pub fn parse(text: Str) -> Grid {
   // The squares are the text's, row by row.
   claim if succeeds {
@@ -131,6 +142,8 @@ pub fn parse(text: Str) -> Grid {
       }
   }
 
+  // Rows that touch in the grid touch in the text, so no slot runs from one draft into another.
+  claim if succeeds { has_no_gap(text.lines()) }
   claim if succeeds { only_cross(result.slots) }
 
   // The slots are just the runs of two or more squares, and every blank is in one.
