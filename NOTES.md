@@ -35,8 +35,9 @@ None.
   slot, and a grid with the same entry written twice has no fill.
 - A grid with no blanks is its own earliest fill, repeats aside, even if the list is empty. It never
   runs out of budget, even if all its entries are listed.
-- Words and grids use A-Z and 0-9, in either case. Any other character is refused with its line, and
-  empty lines are skipped.
+- Words and grids use A-Z and 0-9, in either case. Any other character is refused with its line.
+- Empty lines are skipped in the list, and above and below the grid. The first one that's between two
+  rows is refused with its line. A line of spaces counts as empty.
 - The order of the lines ranks the words, unless there's `--by-score`. A score after a word, as in
   `OREO;50`, is ignored without a *score option*: `--by-score`, `--min-score` or `--cleanest`. A note
   after the score, as in `OREO;50;a cookie`, is always ignored. A score that isn't a number is refused

@@ -38,6 +38,7 @@ pub type GridError =
   | no_slots
   | bad_square(line: Int, column: Int)
   | uneven_row(line: Int)
+  | empty_line(line: Int)
   | lone_square(row: Int, column: Int)
 
 GridError is Shown {
@@ -46,6 +47,7 @@ GridError is Shown {
       :no_slots => "the grid has no slots"
       :bad_square(line, column) => "line {line}, column {column}: expected #, ., A-Z or 0-9"
       :uneven_row(line) => "line {line}: this row isn't as long as the first"
+      :empty_line(line) => "line {line}: a grid can't have an empty line between its rows"
       :lone_square(row, column) => "row {row}, column {column}: no slot goes through this square"
     }
   }
@@ -122,13 +124,15 @@ pub spec fn only_cross(slots: [Slot]) -> Bool {
   }
 }
 
+spec fn is_row(line: Str) -> Bool { not line.trim_end().is_empty() }
+
 // Each line that's between two rows is a row too.
 spec fn has_no_gap(lines: [Str]) -> Bool {
   every last in 0..lines.size {
     every first in 0..last {
-      lines[first].trim_end().is_empty()
-        or lines[last].trim_end().is_empty()
-        or every between in first..last { not lines[between].trim_end().is_empty() }
+      if is_row(lines[first]) and is_row(lines[last]) {
+        every between in first..last { is_row(lines[between]) }
+      }
     }
   }
 }
@@ -157,14 +161,22 @@ pub fn parse(text: Str) -> Grid {
     }
   }
 
-  var width = 0, squares = List<u8>()
+  var width = 0, squares = List<u8>(), last_row_line = 0
   for index, line in text.lines() {
     invariant every earlier in text.lines()[..index] {
       earlier.trim_end().is_empty() or (earlier.trim_end().size == width and not squares.is_empty())
     }
 
+    invariant last_row_line <= index and every first in 0..index {
+      if is_row(text.lines()[first]) {
+        first < last_row_line and every at in first..last_row_line { is_row(text.lines()[at]) }
+      }
+    }
+
     row = line.trim_end().upper_ascii()
     if row.is_empty() { continue }
+    if 0 < last_row_line < index { fail GridError.empty_line(last_row_line + 1) }
+    last_row_line = index + 1
     if row.bytes.find_where(byte => not (byte == block or byte == blank or is_letter(byte)))
         is some(at) {
       fail GridError.bad_square(index + 1, at + 1)

@@ -37,14 +37,21 @@ test "any pattern of blocks has the model's slots" (width: Side, height: Side, s
   }
 }
 
-test "case, empty lines and line endings don't matter" {
-  expect parse("\r\na. \r\n\r\n#2\r\n") == parse("A.\n#2")
+test "case, line endings and empty lines around the grid don't matter" {
+  expect parse("\r\n \na. \r\n#2\r\n\r\n \n") == parse("A.\n#2")
+}
+
+test "the first empty line between two rows is refused, whatever the next draft is like" {
+  above = each(0..3)
+  gap = each("\n", "\r\n", "  \n", "\n \n")
+  draft = each("..\n..", "...", ".?", "..\n\n..")
+  expect parse("{"\n".repeat(above)}..\n..\n{gap}{draft}") fails :empty_line(above + 3)
 }
 
 test "a grid that can't be filled is refused, with the place" {
   expect parse("") fails :no_slots
   expect parse("#.\n.#") fails :no_slots
-  expect parse("..\n\n.?") fails :bad_square(3, 2)
+  expect parse("\n..\n.?") fails :bad_square(3, 2)
   expect parse("é.") fails :bad_square(1, 1)
   expect parse("..\n...") fails :uneven_row(2)
   expect parse("..#\n##.") fails :lone_square(2, 3)
