@@ -199,6 +199,23 @@ test "words that have run together on one line are refused, and not dropped" wit
   })
 }
 
+test "a score that isn't a number is refused without a score option" with scenarios {
+  with_files("..", "at;50  an;{each("1.2.3", "--", ".", "2027-01-06", "-")}", () => {
+    expect run_command("grid words")
+      == refusal("words: line 3: expected a number for the score, as in OREO;50")
+  })
+}
+
+test "scores that are numbers or empty, and notes, are ignored without a score option"
+    with scenarios {
+  with_files("", "", () => {
+    write_file("grid", "\n \n..\r\n..\r\n\r\n\n")
+    write_file("words", "at;-7;since 1912\n\nas; .5 ;1.2.3\nso;\nto;+5.;\nif;;-\n")
+    expect run_command("grid words")
+      == earliest("AT SO", ["1-Across AT", "1-Down AS", "2-Down TO", "3-Across SO"])
+  })
+}
+
 test "a grid that can't be filled is refused, with the reason" with scenarios {
   (rows, reason) = each(
     ("#", "the grid has no slots"),
