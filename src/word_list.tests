@@ -43,3 +43,38 @@ test "what's refused without scores is refused with them" {
     1
   )
 }
+
+// Every text of up to `most` of these characters.
+fn texts_of(characters: Str, most: Size) -> List<Text> {
+  if most == 0 { return [""] }
+  shorter = texts_of(characters, most - 1)
+  [""] + characters.char_list().flat_map(first => shorter.map(rest => "{first}{rest}"))
+}
+
+// Writes out the numbers of up to four characters that have no digits but 0 and 9.
+fn short_numbers() -> Set<Text> {
+  var numbers = Set<Text>()
+  for digits in texts_of("09", 4) {
+    if digits.is_empty() { continue }
+    for sign in ["", "+", "-"] {
+      numbers.put("{sign}{digits}")
+      for point in 0..=digits.size { numbers.put("{sign}{digits[..point]}.{digits[point..]}") }
+    }
+  }
+
+  numbers
+}
+
+fn is_accepted(text: Str) -> Bool {
+  _ = parse(text) catch _ { return false }
+  true
+}
+
+test "without a score option, a score is accepted just if it's a number or empty" {
+  numbers = short_numbers()
+  misjudged = texts_of("+-.09e ", 4).first_where(score => {
+    is_accepted("at;{score}") != (score.is_blank() or numbers.has(score.trim()))
+  })
+
+  expect misjudged == none
+}
