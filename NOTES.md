@@ -43,6 +43,8 @@ None.
   after the score, as in `OREO;50;a cookie`, is always ignored. A score that isn't a number is refused
   with its line, as is a note with a `;` or a CR in it, since either may be two lines that have run
   together.
+- A *number* is an optional `+` or `-`, and then one or more digits with at most one decimal point, as
+  in `-7`, `2.5`, `.5` and `5.`. Without a score option, a score may also be empty.
 - With a score option, every line that isn't empty needs a score of one to nine digits, even if its
   word is a repeat or would be left out. Spaces around the score don't count.
 - A word that's listed twice has its first line's place and score, even if that score is too low.

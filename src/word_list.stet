@@ -11,7 +11,11 @@ pub type Score = Size where it <= 999_999_999
 
 pub data ScoredWord { word: Word, score: Score }
 
-pub type ListError = bad_word(line: Int) | bad_score(line: Int) | no_score(line: Int)
+pub type ListError =
+  | bad_word(line: Int)
+  | bad_score(line: Int)
+  | not_a_number(line: Int)
+  | no_score(line: Int)
 
 ListError is Shown {
   fn text(self) -> LogLine {
@@ -19,6 +23,7 @@ ListError is Shown {
       :bad_word(line) => "line {line}: a word can only have A-Z and 0-9"
       :bad_score(line) =>
         "line {line}: expected one word on a line, as in OREO;50 or OREO;50;a note"
+      :not_a_number(line) => "line {line}: expected a number for the score, as in OREO;50"
       :no_score(line) => "line {line}: expected a score of one to nine digits, as in OREO;50"
     }
   }
@@ -55,7 +60,8 @@ pub fn parse(text: Str) -> List<Word> {
     invariant words.items().map(entry => entry.key.bytes) == words_on(text.lines()[..index])
 
     if line.is_blank() { continue }
-    (word, _) = split_line(line, index + 1)
+    (word, score) = split_line(line, index + 1)
+    if not score.is_empty() and not is_number(score) { fail ListError.not_a_number(index + 1) }
     words.add(word)
   }
 
@@ -107,6 +113,14 @@ fn split_line(line: Str, line_number: Int) -> (Word, Str) {
 fn parse_score(digits: Str) -> Score? {
   if digits.size > max_score_digits { return none }
   Score.of(try digits.parse_digits(10))
+}
+
+// An optional sign, and then one or more digits with at most one decimal point.
+fn is_number(text: Str) -> Bool {
+  unsigned = text.strip_prefix("+") else text.trim_prefix("-")
+  (whole, fraction) = unsigned.cut('.')
+  digits = whole + (fraction else "")
+  not digits.is_empty() and digits.bytes.all(byte => byte.is_digit())
 }
 
 // What follows a word may be ignored, so it mustn't be able to hide the next entry.
