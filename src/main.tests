@@ -199,6 +199,13 @@ test "words that have run together on one line are refused, and not dropped" wit
   })
 }
 
+test "a word of digits isn't lost in the score before it" with scenarios {
+  with_files("...", "at;40 oreo;50007;30", () => {
+    expect run_command("grid words {each("", "--by-score", "--min-score 0", "--cleanest")}")
+      == refusal("words: line 2: a note can't be only a number, as if two lines had run together")
+  })
+}
+
 test "a score that isn't a number is refused without a score option" with scenarios {
   with_files("..", "at;50  an;{each("1.2.3", "--", ".", "2027-01-06", "-")}", () => {
     expect run_command("grid words")
