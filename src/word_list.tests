@@ -78,3 +78,22 @@ test "without a score option, a score is accepted just if it's a number or empty
 
   expect misjudged == none
 }
+
+test "two scored lines that have run together are refused, whatever their words" {
+  first = "{each("oreo", "1912")};50{each("", ";", ";a note")}"
+  word = each("at", "r2d2", "2at", "7", "007")
+  ending = each("", " \r\n", ";", ";a note")
+  for score in short_numbers() {
+    joined = "{first}{word};{score}{ending}"
+    expect parse(joined) fails
+    expect parse_scored(joined) fails
+  }
+}
+
+test "a note is refused just if it's only a number" {
+  numbers = short_numbers()
+  misjudged = texts_of("+-.09e ", 4)
+    .first_where(note => { is_accepted("at;50;{note}") == numbers.has(note.trim()) })
+
+  expect misjudged == none
+}
