@@ -40,13 +40,14 @@ None.
   rows is refused with its line. A line of spaces counts as empty.
 - The order of the lines ranks the words, unless there's `--by-score`. A score after a word, as in
   `OREO;50`, is ignored without a *score option*: `--by-score`, `--min-score` or `--cleanest`. A note
-  after the score, as in `OREO;50;a cookie`, is always ignored. A score that isn't a number is refused
-  with its line, as is a note with a `;` or a CR in it, since either may be two lines that have run
-  together.
+  after the score, as in `OREO;50;a cookie`, has no effect. A score that isn't a number is
+  refused with its line. With any options, so is a note that has a `;` or a CR in it or is only a
+  number, since that may be two lines that have run together. Spaces around a score or a note don't
+  count, but those inside one do, so the note `19 12` is fine.
 - A *number* is an optional `+` or `-`, and then one or more digits with at most one decimal point, as
   in `-7`, `2.5`, `.5` and `5.`. Without a score option, a score may also be empty.
 - With a score option, every line that isn't empty needs a score of one to nine digits, even if its
-  word is a repeat or would be left out. Spaces around the score don't count.
+  word is a repeat or would be left out.
 - A word that's listed twice has its first line's place and score, even if that score is too low.
 - `--by-score` ranks the highest score first, and equal scores in the order of their lines.
   `--min-score` leaves out the words that score less, but a written entry stands whatever it scores,

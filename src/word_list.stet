@@ -15,6 +15,7 @@ pub type ListError =
   | bad_word(line: Int)
   | bad_score(line: Int)
   | not_a_number(line: Int)
+  | number_for_note(line: Int)
   | no_score(line: Int)
 
 ListError is Shown {
@@ -24,6 +25,8 @@ ListError is Shown {
       :bad_score(line) =>
         "line {line}: expected one word on a line, as in OREO;50 or OREO;50;a note"
       :not_a_number(line) => "line {line}: expected a number for the score, as in OREO;50"
+      :number_for_note(line) =>
+        "line {line}: a note can't be only a number, as if two lines had run together"
       :no_score(line) => "line {line}: expected a score of one to nine digits, as in OREO;50"
     }
   }
@@ -107,7 +110,11 @@ fn split_line(line: Str, line_number: Int) -> (Word, Str) {
   word = before_score.trim().upper_ascii()
   if word.is_empty() or not word.bytes.all(grid.is_letter) { fail ListError.bad_word(line_number) }
   if not is_score_and_note(rest else "") { fail ListError.bad_score(line_number) }
-  (word, (rest else "").cut(';').0.trim())
+
+  // OREO;50 and 007;30 make OREO;50007;30 if the line break between them is missing.
+  (score, note) = (rest else "").cut(';')
+  if is_number((note else "").trim()) { fail ListError.number_for_note(line_number) }
+  (word, score.trim())
 }
 
 fn parse_score(digits: Str) -> Score? {

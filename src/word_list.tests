@@ -31,7 +31,7 @@ test "a word that's listed twice has its first line's place and score" {
 }
 
 test "a line with no such score is refused, even if its word is a repeat" {
-  rest = each("", ";", "; ", ";;50", ";-7", ";+7", ";2.5", ";5.", ";1000000000", ";0000000001")
+  rest = each("", ";", "; ", ";;a", ";-7", ";+7", ";2.5", ";5.", ";1000000000", ";0000000001")
   text = "at;50\n\n{each("an", "at")}{rest}\nit's;50"
   expect parse_scored(text) fails :no_score(3)
   expect parse(text) fails :bad_word(4)
@@ -39,6 +39,7 @@ test "a line with no such score is refused, even if its word is a repeat" {
 
 test "what's refused without scores is refused with them" {
   expect parse_scored("at;50\nit's;50") fails :bad_word(2)
+  expect parse_scored("at;50\nat;;50") fails :number_for_note(2)
   expect parse_scored(each("at;50an;40", "at;5 0", "at;50;hot\ran", "at;50;a;40")) fails :bad_score(
     1
   )
