@@ -282,6 +282,23 @@ test "a worker that takes longer than the timeout to read its job is left to fin
   })
 }
 
+fn pause(process: scenarios.HostProcess, time: Duration) {
+  process.signal(:stop)
+  wait(time)
+  process.signal(:cont)
+}
+
+test "pausing the command while a worker reads its job isn't silence" with scenarios {
+  with_slow_reader(() => {
+    write_long_list()
+    process = start_command("grid words --timeout 1s --retries 0")
+    wait(2s)
+    pause(process, 2s)
+    expect process.wait_for_exit(1m) == 0
+    expect process.stdout() == printed(0, earliest) and process.stderr() == ""
+  })
+}
+
 test "a replacement is timed out as soon as the first worker was" with scenarios {
   with_parts([Part { ending: :filled, mishaps: [:freeze, :freeze] }], () => {
     (result, time) = timed_run("--timeout 3s")
