@@ -282,6 +282,14 @@ test "a worker that takes longer than the timeout to read its job is left to fin
   })
 }
 
+// Returns as the command starts its first worker. Before then it reads its files, which in a
+// simulation times out after a pause of 30 s, though a real read has no limit.
+fn start_search(options: Str) -> scenarios.HostProcess {
+  process = start_command("grid words {options}")
+  wait(4500us)
+  process
+}
+
 fn pause(process: scenarios.HostProcess, time: Duration) {
   process.signal(:stop)
   wait(time)
@@ -296,6 +304,62 @@ test "pausing the command while a worker reads its job isn't silence" with scena
     pause(process, 2s)
     expect process.wait_for_exit(1m) == 0
     expect process.stdout() == printed(0, earliest) and process.stderr() == ""
+  })
+}
+
+// How many milliseconds the command runs before each pause, and how long that lasts.
+type Pauses = List<(u8, PauseLength)> where it.size <= 12
+
+table PauseLength | time: Duration {
+  brief           | 300ms
+  past_timeout    | 1100ms
+  long            | 35s
+}
+
+fn suffer(process: scenarios.HostProcess, pauses: Pauses) {
+  for (running, length) in pauses {
+    wait(1ms * Int(running))
+    pause(process, length.time)
+  }
+}
+
+test "however the command is paused, a worker that's loading doesn't fail" (pauses: Pauses)
+    with scenarios {
+  with_slow_reader(() => {
+    write_long_list()
+    process = start_search("--timeout 1s --retries 0")
+    suffer(process, pauses)
+    expect process.wait_for_exit(1m) == 0
+    expect process.stdout() == printed(0, earliest) and process.stderr() == ""
+  })
+}
+
+test "whenever the command is paused, no worker that's starting, busy or idle fails"
+    with scenarios {
+  parts = [Part { ending: :no_fill, time: 40s }, Part { ending: :filled }]
+  with_parts(parts, () => {
+    process = start_search("-j 2 --timeout 1s --retries 0")
+    wait(each(500us * each(0..40), 1s))
+    pause(process, each(PauseLength.all).time)
+    expect process.wait_for_exit(1m) == 0
+    expect process.stdout() == printed(1, earliest) and process.stderr() == ""
+  })
+}
+
+test "however the command is paused, a frozen worker is timed out, and only that one" (
+  pauses: Pauses,
+) with scenarios {
+  is_loading = each(true, false)
+  with_parts([Part { ending: :filled, mishaps: if is_loading { [] } else { [:freeze] } }], () => {
+    write_long_list()
+    if is_loading {
+      Exec.register_once("/proc/self/exe", exec.Script { steps: [:sleep(1000h)] })
+    }
+
+    process = start_search("--timeout 1s")
+    suffer(process, pauses)
+    expect process.wait_for_exit(2s) == 0 and process.stdout() == printed(0, earliest)
+    expect process.stderr().lines().size == 1 and process.stderr().contains("went silent")
   })
 }
 
