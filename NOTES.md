@@ -24,6 +24,8 @@ None.
 12. If no branch runs out of retries, running again with `--budget` set to the longest finished
     branch's number (or 1, if that's 0) gives the same fill and verdict. A branch is *finished* if it
     found a fill or found that it has none, even with no word placed.
+13. Pausing only the command never makes a healthy worker fail. One that's frozen is still timed out,
+    even while it's loading.
 
 ## Other rules
 - A slot is a run of two or more squares. A blank that's in no slot is refused, as is a grid with no

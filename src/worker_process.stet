@@ -1,6 +1,5 @@
 // The command's side of one worker. A worker is a process, so it can be stopped whatever state it's
 // in, and nothing that goes wrong in it can harm the command.
-import error
 import exec
 import json
 import net
@@ -28,7 +27,8 @@ pub type WorkerProcess {
   input: net.ConnId,
   output: net.ConnId,
   lines: streams.LineReader,
-  timeout: Duration,  // how long it may show no sign of life
+  unread: List<u8> = [],  // what has come from `output`, and `lines` hasn't taken yet
+  timeout: Duration,      // how long it may show no sign of life
 }
 
 // Returns a worker that has loaded the job. Until then there's no telling whether the machine has
@@ -96,8 +96,14 @@ pub fn WorkerProcess.stop(take self) { _ = exec.stop(@child, :kill, 0s) }
 
 // The timeout applies to each piece, since a worker that's reading a long list isn't silent.
 fn WorkerProcess.send(self, line: [u8]) {
-  for piece in line.chunks(64 << 10) {
-    tasks.limit_waits(@timeout, () => @input.add(piece)) catch e { fail fault_of(e) }
+  var rest = line
+  while not rest.is_empty() {
+    sent = transfer([], [@input], @timeout, () => {
+      :sent(count) = Net.write_some(@input, rest) else fail Fault.crashed
+      count
+    })
+
+    rest = rest[sent..]
   }
 }
 
@@ -110,14 +116,29 @@ fn WorkerProcess.next_news(edit self) -> Reply {
 }
 
 fn WorkerProcess.receive(edit self) -> Reply {
-  has_line = tasks.limit_waits(@timeout, () => @output.next_line(edit @lines)) catch e {
-    fail fault_of(e)
+  while not (@lines.next_from_buffer(edit @unread, false) catch _ { fail Fault.bad_reply }) {
+    _ = transfer([@output], [], @timeout, () => {
+      :ok(count) = Net.read_some(@output, edit @unread, 64 << 10) else fail Fault.crashed
+      count
+    })
   }
 
-  if not has_line { fail Fault.crashed }
   json.decode<Reply>(@lines.line()) catch _ { fail Fault.bad_reply }
 }
 
-fn fault_of(e: error.Error) -> Fault {
-  if e.cause is :timed_out { :silent } else { :crashed }
+// Waits for one of a worker's pipes, and returns how many bytes `move_bytes` got through it.
+//
+// A wait also times out if it's the command that was paused. So a worker is silent only if no bytes
+// can be moved even after that, and `move_bytes` mustn't wait.
+fn transfer(
+  to_read: [net.ConnId],
+  to_write: [net.ConnId],
+  timeout: Duration,
+  move_bytes: fn() -> Int fails Fault,
+) -> Int {
+  waited = tasks.limit_waits(timeout, () => Net.wait_for_any(to_read, to_write))
+  if waited is :canceled | :malformed { fail Fault.crashed }
+  moved = move_bytes()
+  if moved == 0 and waited is :timed_out { fail Fault.silent }
+  moved
 }

@@ -71,12 +71,17 @@ def workers_of(command, count):
     return find()
 
 
+def bytes_read_by(pid):
+    counts = read_proc(pid, "io").split()
+    return int(counts[1]) if counts else 0
+
+
 def wait_for_a_branch(pid):
     """Waits until a worker has read the planted list, and several messages after it."""
     seen = set()
 
     def has_read_on():
-        bytes_read = int(read_proc(pid, "io").split()[1])
+        bytes_read = bytes_read_by(pid)
         if bytes_read > job_words_size:
             seen.add(bytes_read)
         return len(seen) > 3
@@ -166,6 +171,31 @@ def test_a_long_search_or_a_suspended_command_is_not_silence():
     time.sleep(0.5)
     command.terminate()
     assert finish(command) == (-signal.SIGTERM, "", "gridfill: interrupted\n")
+
+
+def start_and_pause_while_loading():
+    command = start("row", "numbers", "-j", "4", "--timeout", "2s", "--retries", "0")
+    while command.poll() is None:
+        workers = read_proc(command.pid, f"task/{command.pid}/children").split()
+        if any(bytes_read_by(pid) > 200_000 for pid in workers):
+            break
+    command.send_signal(signal.SIGSTOP)
+    return command
+
+
+def test_a_command_that_is_paused_while_its_workers_load():
+    save("row", ["." * 7])
+    save("numbers", [str(number) for number in range(1_000_000, 2_000_000)])
+
+    # It takes a few tries to pause one in the middle of a write.
+    commands = [start_and_pause_while_loading() for _ in range(8)]
+    time.sleep(2.5)
+    results = []
+    for command in commands:
+        command.send_signal(signal.SIGCONT)
+        results.append(finish(command))
+    expected = (0, "1000000\n\n1-Across 1000000\n\nThis is the earliest fill.\n", "")
+    assert results == [expected] * len(commands), results
 
 
 def test_ctrl_c_stops_every_worker():
