@@ -1,5 +1,5 @@
 import ./model
-import ./samples { long_list_puzzle, puzzle_of, random_puzzle, themed_puzzle }
+import ./samples { cornered_puzzle, long_list_puzzle, puzzle_of, random_puzzle, themed_puzzle }
 
 test "there's a branch for each word of the first slot, if that makes enough" {
   puzzle = puzzle_of("..#..", "at cat to be")
@@ -31,6 +31,34 @@ test "the branches' fills, end to end, are all the fills in order" (seed: u32, w
     .flat_map(opening => { fills.filter(fill => fill[..opening.size] == opening) })
 
   expect by_branch == fills
+}
+
+test "a search has no branch just if the model finds a dead slot" (seed: u32, wanted: Wanted) {
+  puzzle = match each(0..3) {
+    0 => cornered_puzzle(seed)
+    1 => random_puzzle(seed)
+    else => themed_puzzle(seed)
+  }
+
+  // With more branches wanted, the split itself may find that there's no fill.
+  is_dead = model.has_dead_slot(puzzle)
+  expect split(puzzle, 1).is_empty() == is_dead
+  if is_dead { expect split(puzzle, wanted) == [] }
+}
+
+test "many cornered puzzles have a dead slot that only trying its words shows, or just no fill" {
+  var hidden = 0, merely_unfillable = 0
+  for seed in 0..200 {
+    puzzle = cornered_puzzle(u32(seed))
+    searcher = Searcher.new(puzzle)
+    if model.has_dead_slot(puzzle) {
+      hidden += Int(searcher.extensions([]).any(first => searcher.search(first, 1) != :no_fill(0)))
+    } else {
+      merely_unfillable += Int(searcher.search([], 1000) is :no_fill(_))
+    }
+  }
+
+  expect hidden >= 10 and merely_unfillable >= 10
 }
 
 test "the random puzzles include many with no fill, and many with several" {

@@ -205,3 +205,49 @@ pub fn cleanest_output(puzzle: Puzzle, lines: [Line]) -> Text {
   plain = "{shown(puzzle, cleanest)}This is the earliest fill.\n"
   "{with_scores(plain, puzzle, lines, none)}No fill is cleaner.\n"
 }
+
+// Says whether some slot has no word that would leave every slot with one.
+pub fn has_dead_slot(puzzle: Puzzle) -> Bool {
+  entries = entries_of(puzzle.grid.width, puzzle.grid.squares)
+  fitting: List<List<Text>> = entries.map(entry => {
+    if written_in(puzzle, entry) is some(written) { return [written] }
+    list_of(puzzle).filter(word => fits(puzzle, entry.squares, word))
+  })
+
+  for slot, words in fitting {
+    is_alive = words.any(word => {
+      var choices = copy fitting
+      choices[slot] = [word]
+      leaves_each_a_word(puzzle, entries, choices)
+    })
+
+    if not is_alive { return true }
+  }
+
+  false
+}
+
+// Follows the crossings and the ban on repeats through, until they rule out no more words.
+fn leaves_each_a_word(puzzle: Puzzle, entries: [Entry], take choices: List<List<Text>>) -> Bool {
+  loop {
+    before = choices.sum(words => words.size)
+    for slot, entry in entries {
+      for other, other_entry in entries {
+        if other == slot { continue }
+        if not puzzle.allows_repeats and choices[other].size == 1 {
+          taken = copy choices[other][0]
+          choices[slot].retain(word => word != taken)
+        }
+
+        for position, square in entry.squares {
+          at = other_entry.squares.find(square) else continue
+          letters = choices[other].map(word => word[at])
+          choices[slot].retain(word => letters.has(word[position]))
+        }
+      }
+    }
+
+    if choices.any(words => words.is_empty()) { return false }
+    if choices.sum(words => words.size) == before { return true }
+  }
+}

@@ -104,6 +104,30 @@ pub fn themed_puzzle(seed: u32) -> Puzzle {
   puzzle_of(rows.join(" "), words.join(" "), allows_repeats: rng.below(2) == 0)
 }
 
+const corners: List<Text> = [
+  "..# ..#",
+  "... ... ...",
+  "... .#. ...",
+  "#.. ... ..#",
+  "1.# ### 1.# ### 1.#",
+  "1.. ### 1.. ### 1.. ### 1..",
+]
+
+// A few corners in any order, with so few words that one often has no fill though its words cross.
+pub fn cornered_puzzle(seed: u32) -> Puzzle {
+  var rng = random.new(seed)
+  rows = List.filled_by(1 + rng.below(3), _ => corners[rng.below(corners.size)]).join(" ### ")
+  var words = List<Text>()
+  for (length, count) in [(2, 6 + rng.below(16)), (3, 10 + rng.below(40))] {
+    for n in 0..count + 2 + rng.below(4) {
+      first = if n < count { "ABCD"[rng.below(4)] } else { '1' }
+      words.push(([first] + List.filled_by(length - 1, _ => "ABCD"[rng.below(4)])).utf8_lossy())
+    }
+  }
+
+  puzzle_of(rows, words.join(" "), allows_repeats: rng.below(4) == 0)
+}
+
 // The puzzle's list with scores that often tie, and with some words listed again further down.
 pub fn scored_lines(puzzle: Puzzle, seed: u32) -> List<model.Line> {
   var rng = random.new(seed ^ 2)
