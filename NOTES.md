@@ -8,7 +8,8 @@ None.
    list, none appears twice unless I allow it, the entries agree where they cross, and my own letters
    and blocks are kept.
 2. Unless the fill is marked, no fill comes earlier. It's marked exactly when an earlier branch ran
-   out of budget or retries, and I'm told that there's no fill only if every branch was searched.
+   out of budget or retries. I'm told that there's no fill only if there's none: a slot is dead, or
+   every branch was searched.
 3. With any options, I get the same answer however many workers run, and whichever finishes first.
 4. A branch is cancelled only when a fill that's been found beats everything it could produce.
 5. No attempt at a branch places more words than the budget allows.
@@ -26,6 +27,9 @@ None.
     found a fill or found that it has none, even with no word placed.
 13. Pausing only the command never makes a healthy worker fail. One that's frozen is still timed out,
     even while it's loading.
+14. A dead slot is noticed wherever it is in the grid. A slot is *dead* if no word fits it, or if each
+    word that does would leave some slot with no word, once the crossings and the ban on repeats are
+    followed through.
 
 ## Other rules
 - A slot is a run of two or more squares. A blank that's in no slot is refused, as is a grid with no
@@ -62,6 +66,8 @@ None.
 - With a score option, each entry is shown with its score, or as `written`. Above the verdict go the
   lowest score, the first slot that has it, and the average, to one place with halves rounded up.
   Written entries count in neither, and a repeated word counts once for each slot.
+- A search with a dead slot has no branches, places no words and starts no worker, whatever `--budget`
+  and `--branches` are. Looking for one uses no budget, and rules out no word for the search.
 - If there's no fill, the last line names the first slot with a blank that no word in the list fits,
   if there is one. It never names a written entry. With `--min-score`, even of 0, it says that "no
   word scoring 50 or more" fits.

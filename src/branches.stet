@@ -14,7 +14,8 @@ pub spec fn is_split_of(puzzle: Puzzle, openings: [Opening]) -> Bool {
 }
 
 // Returns the branches' openings. Each fill is in exactly one branch, and comes before all the
-// fills of later branches. There are at least `wanted`, unless the slots run out first.
+// fills of later branches. There are at least `wanted`, unless the slots run out first, and none
+// if a slot is dead.
 //
 // It goes a slot at a time, since the first few slots may be written in already, or have few words.
 pub fn split(puzzle: Puzzle, wanted: Int) -> List<Opening> {
@@ -27,6 +28,8 @@ pub fn split(puzzle: Puzzle, wanted: Int) -> List<Opening> {
   enough = if is_own_fill { max(wanted, 2) } else { wanted }
 
   searcher = Searcher.new(puzzle)
+  if searcher.has_dead_slot() { return [] }
+
   var openings: List<Opening> = [[]]
   for _ in puzzle.grid.slots {
     invariant is_split_of(puzzle, openings)

@@ -508,7 +508,7 @@ test "--stats adds up all the searches of --cleanest" with scenarios {
           "Lowest score 50 at 1-Across, average 50.3.",
           is_earliest,
           is_cleanest,
-          "Searched 3 of 3 branches and placed 9 words. {longest_placed} 5.",
+          "Searched 2 of 2 branches and placed 9 words. {longest_placed} 5.",
         ],
       ),
       stderr: progress([35, 50]),

@@ -137,6 +137,66 @@ pub fn Searcher.extensions(self, opening: Opening) -> List<Opening> {
   longer
 }
 
+// A slot that isn't yet known to be alive. Its words up to `last_failed` have all been tried.
+data Doubt { slot: Size, last_failed: Rank? = none }
+
+// A slot is dead if each of its words would leave some slot with none, even as the first word to be
+// placed. The slots take turns to try one, so that a hard slot doesn't hold up finding a dead one.
+//
+// A word that fails isn't ruled out for the other slots' tries. That would stop more searches than
+// those with a dead slot, and change their stats.
+pub fn Searcher.has_dead_slot(self) -> Bool {
+  claim every fill: Fill { not (result and @index.puzzle.is_fill(fill)) }
+  claim terminates
+
+  var candidates = copy (@start else return true), doubts = Deque<Doubt>()
+  start = candidates.checkpoint()
+  for slot in 0..@index.slots.size {
+    invariant every doubt in doubts.items() { doubt.has_passed_no_fill(@index.puzzle) }
+
+    doubts.push_back(Doubt { slot })
+  }
+
+  while doubts.pop_front() is some(doubt) {
+    invariant every each in doubts.items() { each.has_passed_no_fill(@index.puzzle) }
+    invariant candidates.checkpoint() == start and every fill: Fill {
+      if @index.puzzle.is_fill(fill) { candidates.allows(@index, fill) }
+    }
+
+    decreases (doubts.size, doubts.items().sum(each => each.words_left(@index.puzzle)))
+
+    spec at_start = candidates
+    word = candidates.next_word(@index, doubt.slot, doubt.last_failed) else return true
+    if candidates.place(@index, doubt.slot, word) {
+      // A word that can be placed after others could have been placed first. And those others may
+      // leave just the right words, in a slot that would have had thousands to try.
+      doubts.retain(other => {
+        invariant candidates.follows(at_start)
+
+        not place_next_word(edit candidates, @index, other)
+      })
+    } else {
+      doubts.push_back(Doubt { slot: doubt.slot, last_failed: word })
+    }
+
+    candidates.undo(start)
+  }
+
+  false
+}
+
+// Returns false, and leaves the candidates as they were, if the slot's next word fails too.
+fn place_next_word(edit candidates: Candidates, index: WordIndex, doubt: Doubt) -> Bool {
+  proved require doubt.has_passed_no_fill(index.puzzle)
+  claim candidates.follows(old candidates)
+
+  word = candidates.next_word(index, doubt.slot, doubt.last_failed) else return false
+  before = candidates.checkpoint()
+  is_placed = candidates.place(index, doubt.slot, word)
+  if not is_placed { candidates.undo(before) }
+  is_placed
+}
+
 // Returns none if the opening can be seen to have no fill.
 fn Searcher.candidates_after(self, opening: Opening) -> Candidates? {
   claim every fill: Fill {

@@ -41,6 +41,19 @@ spec fn has_passed_no_fill(
   }
 }
 
+// Each fill's word in the slot has yet to be tried.
+spec fn Doubt.has_passed_no_fill(self, puzzle: Puzzle) -> Bool {
+  @slot < puzzle.grid.slots.size
+    and (if @last_failed is some(failed) { puzzle.has_length_of(@slot, failed) } else { true })
+    and every fill: Fill {
+      if puzzle.is_fill(fill) { is_after(fill[@slot], @last_failed) }
+    }
+}
+
+spec fn Doubt.words_left(self, puzzle: Puzzle) -> Int {
+  max(puzzle.words.size - if @last_failed is some(failed) { failed + 1 } else { 0 }, 0)
+}
+
 // The candidates are settled on the words placed so far, and each checkpoint on those before it.
 spec fn stays_settled(
   candidates: Candidates,
