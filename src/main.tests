@@ -112,6 +112,18 @@ test "a grid with no blanks is its own fill on any budget, whatever the list has
   })
 }
 
+test "a grid with no blanks places no words, even if its entries are listed" with scenarios {
+  with_files("AT SO", "as at so to", () => {
+    expect run_command("grid words --branches 1 --budget 1 --stats") == CommandResult {
+      stdout: fill_text(
+        "AT SO",
+        ["1-Across AT", "1-Down AS", "2-Down TO", "3-Across SO"],
+        [is_earliest, "Searched 1 of 1 branch and placed 0 words. {longest_placed} 0."],
+      ),
+    }
+  })
+}
+
 test "a written entry that's in the list counts toward the budget" with scenarios {
   with_files("..#AT", "at an", () => {
     expect run_command("grid words --branches 1 --budget 2").exit_code == 0
@@ -125,6 +137,19 @@ test "running out of budget isn't mistaken for having no fill" with scenarios {
     expect run_command("grid words --branches 2 --budget 2") == CommandResult {
       exit_code: 4,
       stdout: "No fill was found, but there may be one: 2 branches ran out of budget.\n",
+    }
+  })
+}
+
+test "a fill is marked with how many earlier branches ran out of budget" with scenarios {
+  with_files("..#..#A.#A.#A.", "no ah as an be", () => {
+    expect run_command("grid words --branches 2 --budget 5 -j 3") == CommandResult {
+      exit_code: 3,
+      stdout: fill_text(
+        "BE#NO#AH#AS#AN",
+        ["1-Across BE", "2-Across NO", "3-Across AH", "4-Across AS", "5-Across AN"],
+        ["Possibly not the earliest fill: 4 earlier branches ran out of budget."],
+      ),
     }
   })
 }
@@ -196,6 +221,17 @@ test "words that have run together on one line are refused, and not dropped" wit
   with_files(".. ..", each("at;50\ran;40\rto;30\rno;20\r", "at;50an;40 to;30 no;20"), () => {
     result = run_command("grid words")
     expect result.exit_code == 2 and result.stderr.starts_with("gridfill: words: line 1: ")
+  })
+}
+
+test "a bad score is refused with what was expected there" with scenarios {
+  (words, options, expected) = each(
+    ("to;30 at;50an;40", "", "one word on a line, as in OREO;50 or OREO;50;a note"),
+    ("at;50 an;1.2.3", "--by-score", "a score of one to nine digits, as in OREO;50"),
+  )
+
+  with_files("..", words, () => {
+    expect run_command("grid words {options}") == refusal("words: line 2: expected {expected}")
   })
 }
 
@@ -347,6 +383,27 @@ test "a slot is blamed with the minimum score, if one is given" with scenarios {
   })
 }
 
+test "the slot that's blamed needn't be the first" with scenarios {
+  with_files("..#...", "at;50", () => {
+    expect run_command("grid words --min-score 0")
+      == no_fill("There is no fill: no word scoring 0 or more fits 2-Across.")
+  })
+}
+
+test "a score of 0 is shown, after a byte-order mark and before a note of two numbers"
+    with scenarios {
+  with_files("\u{feff}A.#..#..#..", "", () => {
+    write_file("words", "\u{feff}to;0;19 12\nat;1\n")
+    expect run_command("grid words --min-score 0 --allow-repeats") == CommandResult {
+      stdout: fill_text(
+        "AT#TO#TO#TO",
+        ["1-Across AT 1", "2-Across TO 0", "3-Across TO 0", "4-Across TO 0"],
+        ["Lowest score 0 at 2-Across, average 0.3.", is_earliest],
+      ),
+    }
+  })
+}
+
 test "a minimum score has to be a whole number from 0" with scenarios {
   with_files("..", "at;50", () => {
     result = run_command("grid words --min-score{each("=-1", " 2.5", " high", "")}")
@@ -386,6 +443,25 @@ test "there may be a cleaner fill if the final search runs out of budget" with s
           "Lowest score 30 at 1-Across, average 45.0.",
           is_earliest,
           "There may be a cleaner fill: 1 branch ran out of budget.",
+        ],
+      ),
+      stderr: progress([30]),
+    }
+  })
+}
+
+test "a fill that may not be the earliest can still be the cleanest" with scenarios {
+  with_files("..#..#A.#A.#A.", "an;50 as;50 ah;50 am;30 to;30", () => {
+    expect run_command("grid words --cleanest --branches 2 --budget 5 --stats") == CommandResult {
+      exit_code: 3,
+      stdout: fill_text(
+        "TO#AN#AS#AH#AM",
+        ["1-Across TO 30", "2-Across AN 50", "3-Across AS 50", "4-Across AH 50", "5-Across AM 30"],
+        [
+          "Lowest score 30 at 1-Across, average 42.0.",
+          "Possibly not the earliest fill: 4 earlier branches ran out of budget.",
+          is_cleanest,
+          "Searched 8 of 8 branches and placed 30 words. {longest_placed} 4.",
         ],
       ),
       stderr: progress([30]),
