@@ -7,111 +7,15 @@ import io
 import sockets
 import system
 import ./branches
-import ./grid { Grid }
+import ./failure { Failure, broke_down }
+import ./input { read_puzzle, read_with_scores }
 import ./ledger { Answer, Stats }
+import ./options { Options }
 import ./pool
 import ./puzzle { Puzzle }
 import ./report
 import ./scores { Inputs, MinScore, ScoredPuzzle }
-import ./search { Budget }
-import ./word_list
 import ./worker
-
-// Fills a crossword grid, and prints the earliest fill in word-list order.
-data Options {
-  grid: cli.File,             // a row on each line, with # for a block and . for a blank
-  words: cli.File,            // a word on each line, best first
-  workers: Count?,            // how many workers to run at once (default: one for each CPU)
-  budget: Budget = 100_000,   // how many words each branch may place
-  branches: Count = 64,       // split the search into at least this many branches, if it can be
-  timeout: Timeout = 10s,     // how long a worker may be silent
-  retries: pool.Retries = 3,  // how often to retry a branch whose worker fails
-  allow_repeats: Bool,        // let one word fill several slots
-  by_score: Bool,             // rank the words by their scores, as in OREO;50, highest first
-  min_score: MinScore?,       // leave out the words that score less than this
-  cleanest: Bool,             // look for the fill whose lowest score is highest
-  stats: Bool,                // end the answer with how much searching it took
-}
-
-Options is cli.Cli { grid as "GRID", words as "WORDS", workers as "-j --workers" }
-
-type Count = Int where it >= 1
-
-// It has to leave room for a few heartbeats.
-type Timeout = Duration where it >= 1s, "has to be at least 1s"
-
-// The exit codes of answers are in report.Verdict.
-const bad_input: u8 = 2
-const broke_down: u8 = 5
-
-data Failure { exit_code: u8, message: Text }
-
-// Reads a file that an editor may have begun with a byte-order mark.
-fn read_text(file: cli.File) -> Text {
-  bytes = io.read(file.path()) catch e { fail Failure { exit_code: bad_input, message: "{e}" } }
-  text = bytes.utf8() else {
-    index = bytes.split('\n').list().find_where(line => line.utf8() is none)
-      else panic("no character spans two lines")
-    fail Failure { exit_code: bad_input, message: "{file}: line {index + 1}: it isn't UTF-8 text" }
-  }
-
-  text.trim_prefix("\u{feff}")
-}
-
-// Returns the grid, and the text of the list.
-fn read_files(options: Options) -> (Grid, Text) {
-  claim if succeeds { grid.only_cross(result.0.slots) }
-
-  grid_text = read_text(options.grid)
-  words_text = read_text(options.words)
-  given = grid.parse(grid_text) catch e {
-    fail Failure { exit_code: bad_input, message: "{options.grid}: {e}" }
-  }
-
-  (given, words_text)
-}
-
-fn read_puzzle(options: Options) -> Puzzle {
-  claim if succeeds {
-    grid.only_cross(result.grid.slots) and result.words.all_distinct(word => word)
-  }
-
-  claim if succeeds { result.allows_repeats == options.allow_repeats }
-  claim if succeeds {
-    last word_list.parse returned parsed and result.words[..result.listed] == parsed
-  }
-
-  (given, words_text) = read_files(options)
-  list = word_list.parse(words_text) catch e {
-    fail Failure { exit_code: bad_input, message: "{options.words}: {e}" }
-  }
-
-  Puzzle.new(given, list, options.allow_repeats)
-}
-
-fn read_with_scores(options: Options) -> Inputs {
-  claim if succeeds {
-    grid.only_cross(result.grid.slots) and result.list.all_distinct(entry => entry.word)
-  }
-
-  claim if succeeds { result.allows_repeats == options.allow_repeats }
-  claim if succeeds {
-    last word_list.parse_scored returned parsed
-      and if options.by_score {
-        scores.is_ranked_from(result.list, parsed)
-      } else {
-        result.list == parsed
-      }
-  }
-
-  (given, words_text) = read_files(options)
-  var list = word_list.parse_scored(words_text) catch e {
-    fail Failure { exit_code: bad_input, message: "{options.words}: {e}" }
-  }
-
-  if options.by_score { scores.rank_by_score(edit list) }
-  Inputs { grid: given, list, allows_repeats: options.allow_repeats }
-}
 
 // Makes one whole search. It fails if it's interrupted or left with no worker.
 fn find_answer(puzzle: Puzzle, options: Options) -> Answer {
