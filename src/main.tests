@@ -1,6 +1,7 @@
 // These tests run the real main on a simulated machine.
 import server/scenarios { CommandResult, run_command, start_command, write_file }
 import ./model
+import ./puzzle { Puzzle }
 import ./samples { random_puzzle, scored_lines, themed_puzzle }
 
 // Runs a test's commands on a machine with the files `grid` and `words`, whose lines are given here

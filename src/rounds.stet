@@ -1,0 +1,68 @@
+// One whole search, from the split to the answer. A run has one, or with --cleanest several.
+import cores
+import sockets
+import ./branches
+import ./failure { Failure, broke_down }
+import ./ledger { Answer }
+import ./options { Options }
+import ./pool
+import ./puzzle { Puzzle }
+import ./scores { Inputs, MinScore, ScoredPuzzle }
+
+// A search of the list as it was cut at some score.
+pub data Round { scored: ScoredPuzzle, answer: Answer }
+
+pub fn search_from(min_score: MinScore?, inputs: Inputs, options: Options) -> Round {
+  claim if succeeds {
+    result.scored.min_score == min_score and result.scored.is_cut_from(inputs)
+  }
+
+  claim if succeeds {
+    last search_or_fail(searched, limits) returned answer
+      and identical(searched, result.scored.puzzle)
+      and identical(limits, options)
+      and answer == result.answer
+  }
+
+  scored = ScoredPuzzle.new(inputs, min_score)
+  Round { answer: search_or_fail(scored.puzzle, options), scored }
+}
+
+// Fails if it's interrupted or left with no worker.
+pub fn search_or_fail(puzzle: Puzzle, options: Options) -> Answer {
+  // The number of workers has no say in the branches or their limits, which decide the answer.
+  claim before pool.find_answer(searched, openings, settings) {
+    identical(searched, puzzle)
+      and openings == branches.split(searched, options.branches)
+      and settings.budget == options.budget
+      and settings.retries == options.retries
+      and settings.timeout == options.timeout
+  }
+
+  claim if succeeds {
+    last pool.find_answer returned some(answer) and answer == result
+  }
+
+  // There's no answer after an interrupt, even one that came just as the answer was found.
+  claim if succeeds { last sockets.until_signal<Answer?> returned (_, none) }
+
+  openings = branches.split(puzzle, options.branches)
+  settings = pool.Settings {
+    workers: options.workers else cores.count(),
+    budget: options.budget,
+    timeout: options.timeout,
+    retries: options.retries,
+  }
+
+  // Outside this there are no workers, so a signal can simply end the program.
+  (found, received) = sockets.until_signal([:int, :term, :hup], 5s, () => {
+    pool.find_answer(puzzle, openings, settings)
+  })
+
+  if received is some(signal) {
+    Signals.exit_with_signal(signal)
+    fail Failure { exit_code: signal.exit_code(), message: "interrupted" }
+  }
+
+  found else fail Failure { exit_code: broke_down, message: "there's no worker to search with" }
+}
