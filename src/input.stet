@@ -40,15 +40,16 @@ pub fn read_puzzle(options: Options) -> Puzzle {
 
   claim if succeeds { result.allows_repeats == options.allow_repeats }
   claim if succeeds {
-    last word_list.parse returned parsed and result.words[..result.listed] == parsed
+    last word_list.parse returned parsed
+      and result.words[..result.listed] == parsed.map(entry => entry.word)
   }
 
   (given, words_text) = read_files(options)
-  list = word_list.parse(words_text) catch e {
+  list = word_list.parse(words_text, :ignored) catch e {
     fail Failure { exit_code: bad_input, message: "{options.words}: {e}" }
   }
 
-  Puzzle.new(given, list, options.allow_repeats)
+  Puzzle.new(given, list.map(entry => entry.word), options.allow_repeats)
 }
 
 pub fn read_with_scores(options: Options) -> Inputs {
@@ -58,7 +59,7 @@ pub fn read_with_scores(options: Options) -> Inputs {
 
   claim if succeeds { result.allows_repeats == options.allow_repeats }
   claim if succeeds {
-    last word_list.parse_scored returned parsed
+    last word_list.parse returned parsed
       and if options.by_score {
         scores.is_ranked_from(result.list, parsed)
       } else {
@@ -67,7 +68,7 @@ pub fn read_with_scores(options: Options) -> Inputs {
   }
 
   (given, words_text) = read_files(options)
-  var list = word_list.parse_scored(words_text) catch e {
+  var list = word_list.parse(words_text, :required) catch e {
     fail Failure { exit_code: bad_input, message: "{options.words}: {e}" }
   }
 

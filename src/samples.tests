@@ -1,27 +1,27 @@
 // Puzzles that several modules' tests use.
 import random
-import ./grid
+import ./grid { Grid }
 import ./model
 import ./puzzle { Puzzle }
 import ./scores { Inputs }
-import ./word_list
+import ./word_list { ScoredWord, Scoring }
 
 // Takes rows and words that are separated by spaces.
 pub fn puzzle_of(rows: Str, words: Str, allows_repeats: Bool = false) -> Puzzle {
-  Puzzle.new(
-    grid.parse(rows.replace(" ", "\n")) catch e { panic("a bad grid: {e}") },
-    word_list.parse(words.replace(" ", "\n")) catch e { panic("a bad word: {e}") },
-    allows_repeats,
-  )
+  Puzzle.new(grid_of(rows), list_of(words, :ignored).map(entry => entry.word), allows_repeats)
 }
 
 // The same, for words with scores. Repeats are allowed.
 pub fn inputs_of(rows: Str, words: Str) -> Inputs {
-  Inputs {
-    grid: grid.parse(rows.replace(" ", "\n")) catch e { panic("a bad grid: {e}") },
-    list: word_list.parse_scored(words.replace(" ", "\n")) catch e { panic("a bad word: {e}") },
-    allows_repeats: true,
-  }
+  Inputs { grid: grid_of(rows), list: list_of(words, :required), allows_repeats: true }
+}
+
+fn grid_of(rows: Str) -> Grid {
+  grid.parse(rows.replace(" ", "\n")) catch e { panic("a bad grid: {e}") }
+}
+
+fn list_of(words: Str, scoring: Scoring) -> List<ScoredWord> {
+  word_list.parse(words.replace(" ", "\n"), scoring) catch e { panic("a bad word: {e}") }
 }
 
 const shapes: List<Text> = [

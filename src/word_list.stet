@@ -11,25 +11,21 @@ pub type Score = Size where it <= 999_999_999
 
 pub data ScoredWord { word: Word, score: Score }
 
-pub type ListError =
-  | bad_word(line: Int)
-  | bad_score(line: Int)
-  | not_a_number(line: Int)
-  | number_for_note(line: Int)
-  | no_score(line: Int)
+// If scores are required, every line needs one. If they're ignored, all the words tie at 0.
+pub type Scoring = required | ignored
 
-ListError is Shown {
-  fn text(self) -> LogLine {
-    match self {
-      :bad_word(line) => "line {line}: a word can only have A-Z and 0-9"
-      :bad_score(line) =>
-        "line {line}: expected one word on a line, as in OREO;50 or OREO;50;a note"
-      :not_a_number(line) => "line {line}: expected a number for the score, as in OREO;50"
-      :number_for_note(line) =>
-        "line {line}: a note can't be only a number, as if two lines had run together"
-      :no_score(line) => "line {line}: expected a score of one to nine digits, as in OREO;50"
-    }
-  }
+pub table Problem    | message: LogLine {
+  bad_word           | "a word can only have A-Z and 0-9"
+  may_hide_a_word    | "expected one word on a line, as in OREO;50 or OREO;50;a note"
+  note_is_a_number   | "a note can't be only a number, as if two lines had run together"
+  score_not_a_number | "expected a number for the score, as in OREO;50"
+  score_not_digits   | "expected a score of one to nine digits, as in OREO;50"
+}
+
+pub data BadLine { number: Int, problem: Problem }
+
+BadLine is Shown {
+  fn text(self) -> LogLine { "line {@number}: {@problem.message}" }
 }
 
 spec fn word_on(line: Str) -> [u8] { line.cut(';').0.trim().upper_ascii() }
@@ -51,36 +47,17 @@ spec fn scores_on(lines: [Str]) -> [Int] {
   scores_on(before) + [value_of_digits(digits_on(line).bytes, 10)]
 }
 
-// Returns the words in capitals. One that's listed twice keeps its first place.
-pub fn parse(text: Str) -> List<Word> {
-  claim if succeeds { result.map(word => word.bytes) == words_on(text.lines()) }
-
-  // So two different ranks are never the same word.
-  claim if succeeds { result.all_distinct(word => word) }
-
-  var words = Set<Word>()
-  for index, line in text.lines() {
-    invariant words.items().map(entry => entry.key.bytes) == words_on(text.lines()[..index])
-
-    if line.is_blank() { continue }
-    (word, score) = split_line(line, index + 1)
-    if not score.is_empty() and not is_number(score) { fail ListError.not_a_number(index + 1) }
-    words.add(word)
-  }
-
-  words.keys()
-}
-
-// Like `parse`, but every line needs a score. A word that's listed twice keeps its first one.
-pub fn parse_scored(text: Str) -> List<ScoredWord> {
+// Returns the words in capitals. One that's listed twice keeps its first place and score.
+pub fn parse(text: Str, scoring: Scoring) -> List<ScoredWord> {
   claim if succeeds {
     result.map(entry => entry.word.bytes) == words_on(text.lines())
   }
 
-  claim if succeeds {
+  claim if succeeds and scoring is :required {
     result.map(entry => Int(entry.score)) == scores_on(text.lines())
   }
 
+  // So two different ranks are never the same word.
   claim if succeeds { result.all_distinct(entry => entry.word) }
 
   var seen = Set<Word>(), list = List<ScoredWord>()
@@ -88,33 +65,48 @@ pub fn parse_scored(text: Str) -> List<ScoredWord> {
     invariant seen.items().map(entry => entry.key.bytes) == words_on(text.lines()[..index])
     invariant list.size == seen.size
       and every at, entry in list { entry.word == seen.items()[at].key }
-    invariant list.map(entry => Int(entry.score)) == scores_on(text.lines()[..index])
+    invariant if scoring is :required {
+      list.map(entry => Int(entry.score)) == scores_on(text.lines()[..index])
+    }
 
     if line.is_blank() { continue }
-    (word, digits) = split_line(line, index + 1)
-    score = parse_score(digits) else fail ListError.no_score(index + 1)
-    if seen.add(word) { list.push(ScoredWord { word, score }) }
+    entry = parse_line(line, scoring) catch problem { fail BadLine { number: index + 1, problem } }
+    if seen.add(entry.word) { list.push(entry) }
   }
 
   list
 }
 
-// Returns the word and the text of the score, from a line such as "OREO", "OREO;50" or
-// "OREO;50;a note".
-fn split_line(line: Str, line_number: Int) -> (Word, Str) {
-  claim if succeeds {
-    result.0.bytes == word_on(line) and result.1 == digits_on(line)
+// Says what a good line is: "OREO", "OREO;50" or "OREO;50;a note". A line with several problems
+// fails with the first that's tested here.
+fn parse_line(line: Str, scoring: Scoring) -> ScoredWord {
+  claim if succeeds { result.word.bytes == word_on(line) }
+  claim if succeeds and scoring is :required {
+    result.score == value_of_digits(digits_on(line).bytes, 10)
   }
 
-  (before_score, rest) = line.cut(';')
-  word = before_score.trim().upper_ascii()
-  if word.is_empty() or not word.bytes.all(grid.is_letter) { fail ListError.bad_word(line_number) }
-  if not is_score_and_note(rest else "") { fail ListError.bad_score(line_number) }
+  (first, rest) = line.cut(';')
+  (second, third) = (rest else "").cut(';')
+  word = first.trim().upper_ascii()
+  score = second.trim()
+  note = (third else "").trim_end()
+
+  if word.is_empty() or not word.bytes.all(grid.is_letter) { fail Problem.bad_word }
+
+  // The score and the note may be ignored, so they mustn't be able to hide the next entry.
+  if score.bytes.any(byte => byte is not '0'..='9' | '+' | '-' | '.')
+      or note.bytes.any(byte => byte is ';' | '\r') {
+    fail Problem.may_hide_a_word
+  }
 
   // OREO;50 and 007;30 make OREO;50007;30 if the line break between them is missing.
-  (score, note) = (rest else "").cut(';')
-  if is_number((note else "").trim()) { fail ListError.number_for_note(line_number) }
-  (word, score.trim())
+  if is_number(note.trim_start()) { fail Problem.note_is_a_number }
+
+  match scoring {
+    :required => ScoredWord { word, score: parse_score(score) else fail Problem.score_not_digits }
+    :ignored if score.is_empty() or is_number(score) => ScoredWord { word, score: 0 }
+    :ignored => fail Problem.score_not_a_number
+  }
 }
 
 fn parse_score(digits: Str) -> Score? {
@@ -129,18 +121,3 @@ fn is_number(text: Str) -> Bool {
   digits = whole + (fraction else "")
   not digits.is_empty() and digits.bytes.all(byte => byte.is_digit())
 }
-
-// What follows a word may be ignored, so it mustn't be able to hide the next entry.
-fn is_score_and_note(text: Str) -> Bool {
-  (score, note) = text.trim().cut(';')
-  score.trim().bytes.all(byte => byte is '0'..='9' | '+' | '-' | '.')
-    and not (note else "").bytes.any(byte => byte is ';' | '\r')
-}
-
-expect parse("") == []
-expect parse("tea\r\n\n  Ale ;60\nTEA\nr2d2") == ["TEA", "ALE", "R2D2"]
-expect parse("tea\n\nice cream") fails :bad_word(3)
-expect parse("café") fails :bad_word(1)
-expect parse(";50") fails :bad_word(1)
-expect parse("tea;\nale;ipa") fails :bad_score(2)
-expect parse("tea;50;hot\rale") fails :bad_score(1)

@@ -1,3 +1,33 @@
+fn words(text: Str) -> List<Word> { parse(text, :ignored).map(entry => entry.word) }
+
+fn scored(text: Str) -> List<Text> {
+  parse(text, :required).map(entry => "{entry.word} {entry.score}")
+}
+
+test "words are read in capitals, each in its first place" {
+  expect words("") == []
+  expect words("tea\r\n\n  Ale ;60\nTEA\nr2d2") == ["TEA", "ALE", "R2D2"]
+}
+
+test "a bad line is refused, with its number and its problem" {
+  expect words("tea\n\nice cream") fails BadLine { number: 3, problem: :bad_word }
+  expect words("café") fails BadLine { number: 1, problem: :bad_word }
+  expect words(";50") fails BadLine { number: 1, problem: :bad_word }
+  expect words("tea;\nale;ipa") fails BadLine { number: 2, problem: :may_hide_a_word }
+  expect words("tea;50;hot\rale") fails BadLine { number: 1, problem: :may_hide_a_word }
+}
+
+test "a line with several problems is refused for the first" {
+  (line, problem): (Str, Problem) = each(
+    ("it's;x;7", :bad_word),
+    ("at;x;7", :may_hide_a_word),
+    ("at;--;\r7", :may_hide_a_word),
+    ("at;--;7", :note_is_a_number),
+  )
+
+  expect parse(line, each(Scoring.all)) fails BadLine { number: 1, problem }
+}
+
 const entries: List<(Text, Text)> = [("AT", "50"), ("R2D2", "-7"), ("OREO", "2.5")]
 
 // The entries with their scores, and with this text in place of each line break.
@@ -7,17 +37,13 @@ fn list_with(between: Str, note: Str) -> Text {
 
 test "a list with scores and notes is read" {
   text = list_with(each("\n", "\r\n", " \n\n"), each("", ";", "; A café's name?"))
-  expect parse(text) == ["AT", "R2D2", "OREO"]
+  expect words(text) == ["AT", "R2D2", "OREO"]
 }
 
 test "whatever comes between its entries, a list is refused or loses no word" (odd: Text) {
   between = each("", "\r", " ", "\t", ",", ";", "\u{2028}", odd)
-  words = parse(list_with(between, each("", ";", ";a note"))) catch _ { return }
-  for (listed, _) in entries { expect words.any(word => word.ends_with(listed)) }
-}
-
-fn scored(text: Str) -> List<Text> {
-  parse_scored(text).map(entry => "{entry.word} {entry.score}")
+  found = words(list_with(between, each("", ";", ";a note"))) catch _ { return }
+  for (listed, _) in entries { expect found.any(word => word.ends_with(listed)) }
 }
 
 test "a score has one to nine digits, and may have spaces around it and a note after it" {
@@ -33,16 +59,17 @@ test "a word that's listed twice has its first line's place and score" {
 test "a line with no such score is refused, even if its word is a repeat" {
   rest = each("", ";", "; ", ";;a", ";-7", ";+7", ";2.5", ";5.", ";1000000000", ";0000000001")
   text = "at;50\n\n{each("an", "at")}{rest}\nit's;50"
-  expect parse_scored(text) fails :no_score(3)
-  expect parse(text) fails :bad_word(4)
+  expect scored(text) fails BadLine { number: 3, problem: :score_not_digits }
+  expect words(text) fails BadLine { number: 4, problem: :bad_word }
 }
 
 test "what's refused without scores is refused with them" {
-  expect parse_scored("at;50\nit's;50") fails :bad_word(2)
-  expect parse_scored("at;50\nat;;50") fails :number_for_note(2)
-  expect parse_scored(each("at;50an;40", "at;5 0", "at;50;hot\ran", "at;50;a;40")) fails :bad_score(
-    1
-  )
+  expect scored("at;50\nit's;50") fails BadLine { number: 2, problem: :bad_word }
+  expect scored("at;50\nat;;50") fails BadLine { number: 2, problem: :note_is_a_number }
+  expect scored(each("at;50an;40", "at;5 0", "at;50;hot\ran", "at;50;a;40")) fails BadLine {
+    number: 1,
+    problem: :may_hide_a_word,
+  }
 }
 
 // Every text of up to `most` of these characters.
@@ -67,7 +94,7 @@ fn short_numbers() -> Set<Text> {
 }
 
 fn is_accepted(text: Str) -> Bool {
-  _ = parse(text) catch _ { return false }
+  _ = words(text) catch _ { return false }
   true
 }
 
@@ -86,8 +113,8 @@ test "two scored lines that have run together are refused, whatever their words"
   ending = each("", " \r\n", ";", ";a note")
   for score in short_numbers() {
     joined = "{first}{word};{score}{ending}"
-    expect parse(joined) fails
-    expect parse_scored(joined) fails
+    expect words(joined) fails
+    expect scored(joined) fails
   }
 }
 
