@@ -1,8 +1,8 @@
 // Looks for the fill whose lowest score is highest, by searching above each fill's floor in turn.
 import ./ledger { Answer, Stats }
 import ./options { Options }
-import ./rounds { Round, search_from }
-import ./scores { Floor, Inputs, MinScore }
+import ./rounds { Round, search_round }
+import ./scores { Floor, Inputs, MinScore, ScoredPuzzle }
 
 // `best` is the last round with a fill. `final_search` is the answer of the one after it, or none
 // if every entry is written. `stats` adds up all the searches.
@@ -17,9 +17,16 @@ spec fn is_just_below(round: Round, min_score: MinScore?) -> Bool {
   }
 }
 
+// It's a cut of whatever list the first was cut from.
+spec fn is_cut_alike(scored: ScoredPuzzle, first: ScoredPuzzle) -> Bool {
+  every inputs: Inputs {
+    if first.is_cut_from(inputs) { scored.is_cut_from(inputs) }
+  }
+}
+
 // It's the total of the first search and all the later ones so far.
 spec fn adds_up_searches(total: Stats, first: Stats) -> Bool {
-  later = search_from.calls.filter_map(call => call.result?.answer.stats)
+  later = search_round.calls.filter_map(call => call.result?.answer.stats)
   total.branches == first.branches + later.sum(stats => stats.branches)
     and total.searched == first.searched + later.sum(stats => stats.searched)
     and total.placed == first.placed + later.sum(stats => stats.placed)
@@ -29,17 +36,18 @@ spec fn adds_up_searches(total: Stats, first: Stats) -> Bool {
 }
 
 // Searches above each fill's floor in turn, until a search finds no fill.
-pub fn raise_floor(take first: Round, inputs: Inputs, options: Options) -> Cleanest {
+pub fn raise_floor(take first: Round, options: Options) -> Cleanest {
   require first.answer.fill is not none
 
-  // Each search has the whole list and all its limits, and starts just above the latest floor.
-  claim before search_from(min_score, searched, limits) {
-    identical(searched, inputs)
+  // Each search is of a cut of the first one's list, has all its limits, and starts just above the
+  // latest floor.
+  claim before search_round(searched, limits) {
+    is_cut_alike(searched, (old first).scored)
       and identical(limits, options)
-      and if search_from.calls.size == 0 {
-        is_just_below(old first, min_score)
+      and if search_round.calls.size == 0 {
+        is_just_below(old first, searched.min_score)
       } else {
-        last search_from returned latest and is_just_below(latest, min_score)
+        last search_round returned latest and is_just_below(latest, searched.min_score)
       }
   }
 
@@ -47,16 +55,16 @@ pub fn raise_floor(take first: Round, inputs: Inputs, options: Options) -> Clean
   claim if succeeds {
     (result.best.scored.min_score else 0) >= ((old first).scored.min_score else 0)
       and (identical(result.best, old first)
-        or any search_from(_, _, _) returned round { identical(round, result.best) })
+        or any search_round(_, _) returned round { identical(round, result.best) })
   }
 
   // The final search was just above its floor and found no fill, unless it has no floor.
   claim if succeeds {
     if result.final_search is some(answer) {
-      last search_from(min_score, _, _) returned round
+      last search_round returned round
         and round.answer == answer
         and answer.fill is none
-        and is_just_below(result.best, min_score)
+        and is_just_below(result.best, round.scored.min_score)
     } else {
       result.best.answer.fill is some(fill) and result.best.scored.is_floor(none, fill, fill.size)
     }
@@ -67,17 +75,18 @@ pub fn raise_floor(take first: Round, inputs: Inputs, options: Options) -> Clean
 
   var stats = first.answer.stats, best = first
   while best.answer.fill is some(fill) and best.scored.floor(fill) is some(floor) {
-    invariant if search_from.calls.size == 0 {
+    invariant if search_round.calls.size == 0 {
       identical(best, old first)
     } else {
-      last search_from returned latest and identical(latest, best)
+      last search_round returned latest and identical(latest, best)
     }
 
+    invariant is_cut_alike(best.scored, (old first).scored)
     invariant adds_up_searches(stats, (old first).answer.stats)
 
     prove is_just_below(best, floor.score + 1)
     Log.line("gridfill: found a fill with lowest score {floor.score}")
-    next = search_from(floor.score + 1, inputs, options)
+    next = search_round(best.scored.cut_again(floor.score + 1), options)
     stats = stats.plus(next.answer.stats)
     if next.answer.fill is none { return Cleanest { best, final_search: next.answer, stats } }
     best = next

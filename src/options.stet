@@ -26,3 +26,6 @@ type Count = Int where it >= 1
 
 // It has to leave room for a few heartbeats.
 type Timeout = Duration where it >= 1s, "has to be at least 1s"
+
+// A score option has the list's scores read, and shown with the fill.
+pub fn Options.has_score_option(self) -> Bool { @by_score or @min_score is not none or @cleanest }

@@ -1,7 +1,7 @@
 // Words the answer. Nothing here may depend on timing, such as a count of cancelled branches.
 import ./ledger { Answer, Stats }
-import ./puzzle { Fill, Puzzle }
-import ./scores { MinScore, ScoredPuzzle }
+import ./puzzle { Fill }
+import ./scores { ScoredPuzzle }
 
 pub table Verdict | exit_code: u8 | headline: Str {
   earliest        | 0             | "This is the earliest fill"
@@ -22,20 +22,12 @@ pub fn verdict(answer: Answer) -> Verdict {
   }
 }
 
-pub fn text(puzzle: Puzzle, answer: Answer) -> Text {
+pub fn text(scored: ScoredPuzzle, answer: Answer, shows_scores: Bool) -> Text {
   // It would panic sooner than show anything else.
-  claim if answer.fill is some(fill) { puzzle.is_fill(fill) }
-
-  shown = if answer.fill is some(fill) { show_fill(puzzle, fill, _ => "") } else { "" }
-  shown + verdict_line(puzzle, answer, none)
-}
-
-// The same, with the fill's scores.
-pub fn scored_text(scored: ScoredPuzzle, answer: Answer) -> Text {
   claim if answer.fill is some(fill) { scored.puzzle.is_fill(fill) }
 
-  shown = if answer.fill is some(fill) { show_scored_fill(scored, fill) } else { "" }
-  shown + verdict_line(scored.puzzle, answer, scored.min_score)
+  shown = if answer.fill is some(fill) { show_fill(scored, fill, shows_scores) } else { "" }
+  shown + verdict_line(scored, answer)
 }
 
 // The same, and then whether any fill is cleaner. `final_search` is the answer for a minimum score
@@ -47,7 +39,7 @@ pub fn cleanest_text(scored: ScoredPuzzle, answer: Answer, final_search: Answer?
     "No fill is cleaner"
   }
 
-  "{scored_text(scored, answer)}{last_line}.\n"
+  "{text(scored, answer, shows_scores: true)}{last_line}.\n"
 }
 
 pub fn cleanest_exit_code(answer: Answer, final_search: Answer?) -> u8 {
@@ -71,41 +63,43 @@ pub fn stats_line(stats: Stats) -> Text {
   line + "\n"
 }
 
-// `ending` gives what follows each slot's word.
-fn show_fill(puzzle: Puzzle, fill: Fill, ending: fn(Size) -> Text) -> Text {
+fn show_fill(scored: ScoredPuzzle, fill: Fill, shows_scores: Bool) -> Text {
+  puzzle = scored.puzzle
   squares = puzzle.draw(fill) else panic("only a real fill is recorded")
   var shown = ""
   for row in squares.chunks(puzzle.grid.width) { shown.add("{row.utf8_lossy()}\n") }
   shown.add("\n")
   for index, slot in puzzle.grid.slots {
-    shown.add("{slot.name()} {puzzle.words[fill[index]]}{ending(index)}\n")
+    shown.add("{slot.name()} {puzzle.words[fill[index]]}")
+    if shows_scores {
+      shown.add(if scored.score_at(fill, index) is some(score) { " {score}" } else { " written" })
+    }
+
+    shown.add("\n")
   }
 
-  shown + "\n"
-}
-
-fn show_scored_fill(scored: ScoredPuzzle, fill: Fill) -> Text {
-  var shown = show_fill(scored.puzzle, fill, slot => {
-    if scored.score_at(fill, slot) is some(score) { " {score}" } else { " written" }
-  })
-
-  if scored.floor(fill) is some(floor) and scored.average_tenths(fill) is some(tenths) {
-    name = scored.puzzle.grid.slots[floor.slot].name()
-    shown.add("Lowest score {floor.score} at {name}, average {tenths / 10}.{tenths % 10}.\n")
-  }
-
+  shown.add("\n")
+  if shows_scores { shown.add(summary_line(scored, fill) else "") }
   shown
 }
 
-fn verdict_line(puzzle: Puzzle, answer: Answer, min_score: MinScore?) -> Text {
-  reasons = reasons_for(puzzle, answer, min_score)
+// Returns none if every entry is written.
+fn summary_line(scored: ScoredPuzzle, fill: Fill) -> Text? {
+  floor = try scored.floor(fill)
+  tenths = try scored.average_tenths(fill)
+  name = scored.puzzle.grid.slots[floor.slot].name()
+  "Lowest score {floor.score} at {name}, average {tenths / 10}.{tenths % 10}.\n"
+}
+
+fn verdict_line(scored: ScoredPuzzle, answer: Answer) -> Text {
+  reasons = reasons_for(scored, answer)
   explanation = if reasons.is_empty() { "" } else { ": {reasons.join(", and ")}" }
   "{verdict(answer).headline}{explanation}.\n"
 }
 
-fn reasons_for(puzzle: Puzzle, answer: Answer, min_score: MinScore?) -> List<Text> {
-  if verdict(answer) is :impossible and puzzle.hopeless_slot() is some(slot) {
-    allowed = if min_score is some(least) { "scoring {least} or more" } else { "in the list" }
+fn reasons_for(scored: ScoredPuzzle, answer: Answer) -> List<Text> {
+  if verdict(answer) is :impossible and scored.puzzle.hopeless_slot() is some(slot) {
+    allowed = scored.min_score.map(least => "scoring {least} or more") else "in the list"
     return ["no word {allowed} fits {slot.name()}"]
   }
 

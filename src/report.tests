@@ -1,7 +1,13 @@
-import ./samples { inputs_of, puzzle_of }
+import ./samples { inputs_of }
+
+// Takes rows and scored words that are separated by spaces.
+fn scored_puzzle(rows: Str, words: Str) -> ScoredPuzzle {
+  ScoredPuzzle.new(inputs_of(rows, words), none)
+}
 
 fn last_line(fill: Fill?, over_budget: Size, out_of_retries: Size) -> Text {
-  lines = text(puzzle_of("..", "at"), Answer { fill, over_budget, out_of_retries, stats: Stats {} })
+  answer = Answer { fill, over_budget, out_of_retries, stats: Stats {} }
+  lines = text(scored_puzzle("..", "at;0"), answer, shows_scores: false)
   lines.lines().last() else panic("there's always a verdict")
 }
 
@@ -15,20 +21,20 @@ test last_line {
 
 test "a slot that no word fits is named" {
   answer = Answer { fill: none, over_budget: 0, out_of_retries: 0, stats: Stats {} }
-  expect text(puzzle_of(".. #X", "at"), answer)
+  expect text(scored_puzzle(".. #X", "at;0"), answer, shows_scores: false)
     == "There is no fill: no word in the list fits 2-Down.\n"
 }
 
 test "a slot isn't blamed while there may be a fill" {
   answer = Answer { fill: none, over_budget: 0, out_of_retries: 1, stats: Stats {} }
-  expect text(puzzle_of(".. #X", "at"), answer)
+  expect text(scored_puzzle(".. #X", "at;0"), answer, shows_scores: false)
     == "No fill was found, but there may be one: 1 branch ran out of retries.\n"
 }
 
 // The line above the verdict.
 fn summary(rows: Str, words: Str, fill: Fill) -> Text {
-  scored = ScoredPuzzle.new(inputs_of(rows, words), none)
-  lines = scored_text(scored, Answer { fill, over_budget: 1, out_of_retries: 0, stats: Stats {} })
+  answer = Answer { fill, over_budget: 1, out_of_retries: 0, stats: Stats {} }
+  lines = text(scored_puzzle(rows, words), answer, shows_scores: true)
   lines.lines().last_items(2)[0]
 }
 
@@ -66,10 +72,11 @@ test "the last line of --cleanest has the final search's reasons, and either dou
     ),
   )
 
-  scored = ScoredPuzzle.new(inputs_of("..", "at;50"), none)
+  scored = scored_puzzle("..", "at;50")
   answer = Answer { fill: [0], over_budget: each(0, 5), out_of_retries: 0, stats: Stats {} }
   final_search = Answer { fill: none, over_budget, out_of_retries, stats: Stats {} }
-  expect cleanest_text(scored, answer, final_search) == "{scored_text(scored, answer)}{expected}\n"
+  expect cleanest_text(scored, answer, final_search)
+    == "{text(scored, answer, shows_scores: true)}{expected}\n"
   expect cleanest_exit_code(answer, final_search)
     == if answer.over_budget + over_budget + out_of_retries > 0 { 3 } else { 0 }
 }

@@ -6,33 +6,16 @@ import ./failure { Failure, broke_down }
 import ./ledger { Answer }
 import ./options { Options }
 import ./pool
-import ./puzzle { Puzzle }
-import ./scores { Inputs, MinScore, ScoredPuzzle }
+import ./scores { ScoredPuzzle }
 
 // A search of the list as it was cut at some score.
 pub data Round { scored: ScoredPuzzle, answer: Answer }
 
-pub fn search_from(min_score: MinScore?, inputs: Inputs, options: Options) -> Round {
-  claim if succeeds {
-    result.scored.min_score == min_score and result.scored.is_cut_from(inputs)
-  }
-
-  claim if succeeds {
-    last search_or_fail(searched, limits) returned answer
-      and identical(searched, result.scored.puzzle)
-      and identical(limits, options)
-      and answer == result.answer
-  }
-
-  scored = ScoredPuzzle.new(inputs, min_score)
-  Round { answer: search_or_fail(scored.puzzle, options), scored }
-}
-
 // Fails if it's interrupted or left with no worker.
-pub fn search_or_fail(puzzle: Puzzle, options: Options) -> Answer {
+pub fn search_round(take scored: ScoredPuzzle, options: Options) -> Round {
   // The number of workers has no say in the branches or their limits, which decide the answer.
   claim before pool.find_answer(searched, openings, settings) {
-    identical(searched, puzzle)
+    identical(searched, scored.puzzle)
       and openings == branches.split(searched, options.branches)
       and settings.budget == options.budget
       and settings.retries == options.retries
@@ -40,13 +23,15 @@ pub fn search_or_fail(puzzle: Puzzle, options: Options) -> Answer {
   }
 
   claim if succeeds {
-    last pool.find_answer returned some(answer) and answer == result
+    identical(result.scored, old scored)
+      and last pool.find_answer returned some(answer)
+      and answer == result.answer
   }
 
   // There's no answer after an interrupt, even one that came just as the answer was found.
   claim if succeeds { last sockets.until_signal<Answer?> returned (_, none) }
 
-  openings = branches.split(puzzle, options.branches)
+  openings = branches.split(scored.puzzle, options.branches)
   settings = pool.Settings {
     workers: options.workers else cores.count(),
     budget: options.budget,
@@ -56,7 +41,7 @@ pub fn search_or_fail(puzzle: Puzzle, options: Options) -> Answer {
 
   // Outside this there are no workers, so a signal can simply end the program.
   (found, received) = sockets.until_signal([:int, :term, :hup], 5s, () => {
-    pool.find_answer(puzzle, openings, settings)
+    pool.find_answer(scored.puzzle, openings, settings)
   })
 
   if received is some(signal) {
@@ -64,5 +49,7 @@ pub fn search_or_fail(puzzle: Puzzle, options: Options) -> Answer {
     fail Failure { exit_code: signal.exit_code(), message: "interrupted" }
   }
 
-  found else fail Failure { exit_code: broke_down, message: "there's no worker to search with" }
+  answer = found
+    else fail Failure { exit_code: broke_down, message: "there's no worker to search with" }
+  Round { scored, answer }
 }

@@ -13,7 +13,7 @@ import ./search {
 }
 
 // Every entry in a fill is either written in the grid or a word from the list, and none appears
-// twice unless that's allowed. `input.read_puzzle` gives only puzzles whose words are distinct.
+// twice unless that's allowed. `input.read_inputs` gives only lists whose words are distinct.
 pub proof fn entries_are_written_or_listed(puzzle: Puzzle, fill: Fill) {
   require puzzle.is_fill(fill), puzzle.words.all_distinct(word => word)
   claim every slot, rank in fill {
@@ -151,7 +151,7 @@ pub proof fn the_longest_branch_is_budget_enough(
 }
 
 // No slot with a blank gets a word that scores below the minimum, and its score is the list's.
-// `input.read_with_scores` gives only lists whose words are distinct.
+// `input.read_inputs` gives only lists whose words are distinct.
 pub proof fn no_word_scores_too_little(
   inputs: Inputs,
   scored: ScoredPuzzle,

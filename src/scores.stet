@@ -4,7 +4,7 @@ part proofs/scores
 
 import ./grid { Grid }
 import ./puzzle { Fill, Puzzle, has_blank, is_entry, is_written }
-import ./word_list { Rank, Score, ScoredWord }
+import ./word_list { Rank, Score, ScoredWord, Word }
 
 // What the constructor gave, with the best word first.
 pub data Inputs { grid: Grid, list: List<ScoredWord>, allows_repeats: Bool }
@@ -49,15 +49,44 @@ pub fn rank_by_score(edit list: List<ScoredWord>) {
 
 // Leaves out the words that score less than `min_score`. A written entry still stands, as one that
 // isn't in the list.
-pub fn ScoredPuzzle.new(inputs: Inputs, min_score: MinScore?) -> ScoredPuzzle {
-  claim result.min_score == min_score and result.is_cut_from(inputs)
+pub fn ScoredPuzzle.new(take inputs: Inputs, min_score: MinScore?) -> ScoredPuzzle {
+  claim result.min_score == min_score and result.is_cut_from(old inputs)
 
-  kept = inputs.list.filter(entry => entry.score >= (min_score else 0))
-  ScoredPuzzle {
-    puzzle: Puzzle.new(inputs.grid, kept.map(entry => entry.word), inputs.allows_repeats),
-    scores: kept.map(entry => entry.score),
-    min_score,
+  // The words are moved, since copying a long list would slow down every run.
+  Inputs { grid: given, list, allows_repeats } = take inputs
+  var words = List<Word>(), scores = List<Score>()
+  for ScoredWord { word, score } in take list {
+    if score < (min_score else 0) { continue }
+    words.push(word)
+    scores.push(score)
   }
+
+  ScoredPuzzle { puzzle: Puzzle.new(given, words, allows_repeats), scores, min_score }
+}
+
+// Raises the minimum. That gives the same puzzle as cutting the whole list there.
+pub fn ScoredPuzzle.cut_again(self, min_score: MinScore) -> ScoredPuzzle {
+  require min_score >= (@min_score else 0)
+  claim result.min_score == min_score
+  claim every inputs: Inputs {
+    if @is_cut_from(inputs) { result.is_cut_from(inputs) }
+  }
+
+  list = List.filled_by(@scores.size, rank => {
+    ScoredWord { word: @puzzle.words[rank], score: @scores[rank] }
+  })
+
+  prove every inputs: Inputs {
+    if @is_cut_from(inputs) {
+      list.filter(entry => entry.score >= min_score)
+        == inputs.list.filter(entry => entry.score >= min_score)
+    }
+  } by {
+    cuts_combine(inputs.list, list, @min_score else 0, min_score)
+  }
+
+  left = Inputs { grid: @puzzle.grid, list, allows_repeats: @puzzle.allows_repeats }
+  ScoredPuzzle.new(left, min_score)
 }
 
 // The slot isn't written, and the fill's word there has this score.

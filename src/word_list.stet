@@ -60,20 +60,24 @@ pub fn parse(text: Str, scoring: Scoring) -> List<ScoredWord> {
   // So two different ranks are never the same word.
   claim if succeeds { result.all_distinct(entry => entry.word) }
 
-  var seen = Set<Word>(), list = List<ScoredWord>()
+  var scores = Map<Word, Score>()
   for index, line in text.lines() {
-    invariant seen.items().map(entry => entry.key.bytes) == words_on(text.lines()[..index])
-    invariant list.size == seen.size
-      and every at, entry in list { entry.word == seen.items()[at].key }
+    invariant scores.entry_list().map(entry => entry.key.bytes) == words_on(text.lines()[..index])
     invariant if scoring is :required {
-      list.map(entry => Int(entry.score)) == scores_on(text.lines()[..index])
+      scores.entry_list().map(entry => Int(entry.value)) == scores_on(text.lines()[..index])
     }
 
     if line.is_blank() { continue }
-    entry = parse_line(line, scoring) catch problem { fail BadLine { number: index + 1, problem } }
-    if seen.add(entry.word) { list.push(entry) }
+    ScoredWord { word, score } = parse_line(line, scoring) catch problem {
+      fail BadLine { number: index + 1, problem }
+    }
+
+    _ = scores.get_or_insert(word, score)
   }
 
+  var list = List<ScoredWord>()
+  list.reserve(scores.size)
+  for (word, score) in scores.into_list() { list.push(ScoredWord { word, score }) }
   list
 }
 

@@ -58,3 +58,9 @@ pub proof fn clean_fills_survive_a_cut(
     clean_word_survives_a_cut(inputs, whole, cut, fill, slot)
   }
 }
+
+// Cutting a list that's been cut lower down is the same as cutting it once.
+proof fn cuts_combine(list: [ScoredWord], left: [ScoredWord], lower: Int, higher: Int) {
+  require lower <= higher, left == list.filter(entry => entry.score >= lower)
+  claim left.filter(entry => entry.score >= higher) == list.filter(entry => entry.score >= higher)
+}
