@@ -1,12 +1,9 @@
 // Looks for the fill whose lowest score is highest, by searching above each fill's floor in turn.
-import ./ledger { Answer, Stats }
+import ./conclusion { Cleaner, Conclusion }
+import ./ledger { Stats }
 import ./options { Options }
 import ./rounds { Round, search_round }
 import ./scores { Floor, Inputs, MinScore, ScoredPuzzle }
-
-// `best` is the last round with a fill. `final_search` is the answer of the one after it, or none
-// if every entry is written. `stats` adds up all the searches.
-pub data Cleanest { best: Round, final_search: Answer?, stats: Stats }
 
 // The round has a fill, whose floor is one less than this.
 spec fn is_just_below(round: Round, min_score: MinScore?) -> Bool {
@@ -36,7 +33,7 @@ spec fn adds_up_searches(total: Stats, first: Stats) -> Bool {
 }
 
 // Searches above each fill's floor in turn, until a search finds no fill.
-pub fn raise_floor(take first: Round, options: Options) -> Cleanest {
+pub fn raise_floor(take first: Round, options: Options) -> Conclusion {
   require first.answer.fill is not none
 
   // Each search is of a cut of the first one's list, has all its limits, and starts just above the
@@ -51,23 +48,23 @@ pub fn raise_floor(take first: Round, options: Options) -> Cleanest {
       }
   }
 
-  // The best round is one of the searches, and isn't below the first one's minimum.
+  // The round that's printed is one of the searches, and isn't below the first one's minimum.
   claim if succeeds {
-    (result.best.scored.min_score else 0) >= ((old first).scored.min_score else 0)
-      and (identical(result.best, old first)
-        or any search_round(_, _) returned round { identical(round, result.best) })
+    (result.round.scored.min_score else 0) >= ((old first).scored.min_score else 0)
+      and (identical(result.round, old first)
+        or any search_round(_, _) returned round { identical(round, result.round) })
   }
 
-  // The final search was just above its floor and found no fill, unless it has no floor.
+  // Unless it has no floor, the final search was just above that and found no fill, and that's what
+  // says whether any fill is cleaner.
   claim if succeeds {
-    if result.final_search is some(answer) {
-      last search_round returned round
-        and round.answer == answer
-        and answer.fill is none
-        and is_just_below(result.best, round.scored.min_score)
-    } else {
-      result.best.answer.fill is some(fill) and result.best.scored.is_floor(none, fill, fill.size)
-    }
+    (last search_round returned final
+        and final.answer.fill is none
+        and is_just_below(result.round, final.scored.min_score)
+        and result.cleaner == Cleaner.after(final.answer))
+      or (result.round.answer.fill is some(fill)
+        and result.round.scored.is_floor(none, fill, fill.size)
+        and result.cleaner is :ruled_out)
   }
 
   // Every search counts once in the stats.
@@ -88,9 +85,13 @@ pub fn raise_floor(take first: Round, options: Options) -> Cleanest {
     Log.line("gridfill: found a fill with lowest score {floor.score}")
     next = search_round(best.scored.cut_again(floor.score + 1), options)
     stats = stats.plus(next.answer.stats)
-    if next.answer.fill is none { return Cleanest { best, final_search: next.answer, stats } }
+    if next.answer.fill is none {
+      return Conclusion { round: best, cleaner: Cleaner.after(next.answer), stats }
+    }
+
     best = next
   }
 
-  Cleanest { best, final_search: none, stats }
+  // Every entry is written, so there's no floor to raise.
+  Conclusion { round: best, cleaner: :ruled_out, stats }
 }

@@ -5,34 +5,18 @@ import cli
 import io
 import sockets
 import system
-import ./cleanest { Cleanest, raise_floor }
+import ./cleanest { raise_floor }
+import ./conclusion { Conclusion }
 import ./failure { Failure, broke_down }
 import ./input { read_inputs }
-import ./ledger { Answer, Stats }
+import ./ledger { Answer }
 import ./options { Options }
-import ./report
+import ./report { Extras }
 import ./rounds { search_round }
 import ./scores { ScoredPuzzle }
 import ./worker
 
-fn with_stats(text: Str, stats: Stats, options: Options) -> Text {
-  claim result.starts_with(text) and (options.stats or result == text)
-
-  if options.stats { text + report.stats_line(stats) } else { text }
-}
-
-fn print(text: Str) {
-  io.write_stdout(text) catch e {
-    fail Failure { exit_code: broke_down, message: "the output is incomplete: {e}" }
-  }
-}
-
-fn run(options: Options) -> u8 {
-  // It prints once at most, and never after an interrupt.
-  claim never uses Stdout except [io.write_stdout]
-  claim io.write_stdout.calls.size <= 1
-  claim before io.write_stdout(_) { last sockets.until_signal<Answer?> returned (_, none) }
-
+fn conclude(options: Options) -> Conclusion {
   // Every search is of the list that was read, and the first has the minimum that was given.
   claim before search_round(searched, limits) {
     (last read_inputs returned given and searched.is_cut_from(given))
@@ -44,43 +28,50 @@ fn run(options: Options) -> u8 {
     options.cleanest and last search_round returned round and identical(round, first)
   }
 
-  // It prints the cleanest fill, or else the only search's answer, and exits with its code.
-  claim before io.write_stdout(printed) {
-    (last raise_floor returned found
-        and printed == with_stats(
-          report.cleanest_text(found.best.scored, found.best.answer, found.final_search),
-          found.stats,
-          options,
-        ))
-      or (search_round.calls.size == 1
-        and last search_round returned only
-        and (not options.cleanest or only.answer.fill is none)
-        and printed == with_stats(
-          report.text(only.scored, only.answer, options.has_score_option()),
-          only.answer.stats,
-          options,
-        ))
-  }
-
+  // It's the cleanest fill, or else the only search's answer.
   claim if succeeds {
     if raise_floor called {
-      last raise_floor returned found
-        and result == report.cleanest_exit_code(found.best.answer, found.final_search)
+      last raise_floor returned found and identical(found, result)
     } else {
-      last search_round returned only and result == report.verdict(only.answer).exit_code
+      search_round.calls.size == 1
+        and last search_round returned only
+        and (not options.cleanest or only.answer.fill is none)
+        and identical(result.round, only)
+        and result.cleaner is :not_sought
+        and result.stats == only.answer.stats
     }
   }
 
-  round = search_round(ScoredPuzzle.new(read_inputs(options), options.min_score), options)
-  if not options.cleanest or round.answer.fill is none {
-    text = report.text(round.scored, round.answer, options.has_score_option())
-    print(with_stats(text, round.answer.stats, options))
-    return report.verdict(round.answer).exit_code
+  first = search_round(ScoredPuzzle.new(read_inputs(options), options.min_score), options)
+  if options.cleanest and first.answer.fill is not none { return raise_floor(first, options) }
+  Conclusion.of(first)
+}
+
+fn run(options: Options) -> u8 {
+  // It prints once at most, and never after an interrupt.
+  claim never uses Stdout except [io.write_stdout]
+  claim io.write_stdout.calls.size <= 1
+  claim before io.write_stdout(_) { last sockets.until_signal<Answer?> returned (_, none) }
+
+  // It prints the conclusion, with what the options ask for, and exits with its code.
+  claim before conclude(given) { identical(given, options) }
+  claim before io.write_stdout(printed) {
+    scores = options.by_score or options.min_score is not none or options.cleanest
+    last conclude returned found
+      and printed == report.text(found, Extras { scores, stats: options.stats })
   }
 
-  Cleanest { best, final_search, stats } = raise_floor(round, options)
-  print(with_stats(report.cleanest_text(best.scored, best.answer, final_search), stats, options))
-  report.cleanest_exit_code(best.answer, final_search)
+  claim if succeeds {
+    last conclude returned found and result == report.exit_code(found)
+  }
+
+  conclusion = conclude(options)
+  extras = Extras { scores: options.has_score_option(), stats: options.stats }
+  io.write_stdout(report.text(conclusion, extras)) catch e {
+    fail Failure { exit_code: broke_down, message: "the output is incomplete: {e}" }
+  }
+
+  report.exit_code(conclusion)
 }
 
 fn run_as_worker() -> u8 {

@@ -1,6 +1,8 @@
 // Words the answer. Nothing here may depend on timing, such as a count of cancelled branches.
+import ./conclusion { Cleaner, Conclusion }
 import ./ledger { Answer, Stats }
 import ./puzzle { Fill }
+import ./rounds { Round }
 import ./scores { ScoredPuzzle }
 
 pub table Verdict | exit_code: u8 | headline: Str {
@@ -10,7 +12,7 @@ pub table Verdict | exit_code: u8 | headline: Str {
   maybe_possible  | 4             | "No fill was found, but there may be one"
 }
 
-pub fn verdict(answer: Answer) -> Verdict {
+fn verdict(answer: Answer) -> Verdict {
   claim (result is :earliest | :maybe_earliest) == (answer.fill is not none)
   claim (result is :maybe_earliest | :maybe_possible)
     == (answer.over_budget + answer.out_of_retries > 0)
@@ -22,37 +24,49 @@ pub fn verdict(answer: Answer) -> Verdict {
   }
 }
 
-pub fn text(scored: ScoredPuzzle, answer: Answer, shows_scores: Bool) -> Text {
-  // It would panic sooner than show anything else.
-  claim if answer.fill is some(fill) { scored.puzzle.is_fill(fill) }
-
-  shown = if answer.fill is some(fill) { show_fill(scored, fill, shows_scores) } else { "" }
-  shown + verdict_line(scored, answer)
-}
-
-// The same, and then whether any fill is cleaner. `final_search` is the answer for a minimum score
-// above this fill's floor, or none if every entry is written.
-pub fn cleanest_text(scored: ScoredPuzzle, answer: Answer, final_search: Answer?) -> Text {
-  last_line = if final_search is some(doubtful) and not doubtful.is_certain() {
-    "There may be a cleaner fill: {limits_reached(doubtful).join(", and ")}"
-  } else {
-    "No fill is cleaner"
-  }
-
-  "{text(scored, answer, shows_scores: true)}{last_line}.\n"
-}
-
-pub fn cleanest_exit_code(answer: Answer, final_search: Answer?) -> u8 {
+pub fn exit_code(conclusion: Conclusion) -> u8 {
+  spec answer = conclusion.round.answer
+  claim conclusion.cleaner is :in_doubt(_) or result == verdict(answer).exit_code
   claim if answer.fill is not none {
-    is_sure = answer.is_certain() and (final_search.map(last => last.is_certain()) else true)
-    result == if is_sure { 0 } else { 3 }
+    result == if answer.is_certain() and conclusion.cleaner is not :in_doubt(_) { 0 } else { 3 }
   }
 
-  is_in_doubt = final_search is some(doubtful) and not doubtful.is_certain()
-  if is_in_doubt { Verdict.maybe_earliest.exit_code } else { verdict(answer).exit_code }
+  if conclusion.cleaner is :in_doubt(_) { return Verdict.maybe_earliest.exit_code }
+  verdict(conclusion.round.answer).exit_code
 }
 
-pub fn stats_line(stats: Stats) -> Text {
+// What's shown besides the fill and the verdict.
+pub data Extras { scores: Bool = false, stats: Bool = false }
+
+pub fn text(conclusion: Conclusion, extras: Extras) -> Text {
+  // It would panic sooner than show anything else.
+  claim if conclusion.round.answer.fill is some(fill) {
+    conclusion.round.scored.puzzle.is_fill(fill)
+  }
+
+  // The stats only add to the end.
+  spec usual = answer_text(conclusion, extras.scores)
+  claim result.starts_with(usual) and (extras.stats or result == usual)
+
+  shown = answer_text(conclusion, extras.scores)
+  if extras.stats { shown + stats_line(conclusion.stats) } else { shown }
+}
+
+fn answer_text(conclusion: Conclusion, shows_scores: Bool) -> Text {
+  Round { scored, answer } = conclusion.round
+  shown = if answer.fill is some(fill) { show_fill(scored, fill, shows_scores) } else { "" }
+  shown + verdict_line(scored, answer) + cleaner_line(conclusion.cleaner)
+}
+
+fn cleaner_line(cleaner: Cleaner) -> Text {
+  match cleaner {
+    :not_sought => ""
+    :ruled_out => "No fill is cleaner.\n"
+    :in_doubt(answer) => "There may be a cleaner fill: {limits_reached(answer).join(", and ")}.\n"
+  }
+}
+
+fn stats_line(stats: Stats) -> Text {
   searched = "{stats.searched.with_commas()} of {stats.branches.with_noun("branch", "branches")}"
   words = if stats.placed == 1 { "word" } else { "words" }
   var line = "Searched {searched} and placed {stats.placed.text().with_commas()} {words}."

@@ -1,13 +1,13 @@
 import ./samples { inputs_of }
 
 // Takes rows and scored words that are separated by spaces.
-fn scored_puzzle(rows: Str, words: Str) -> ScoredPuzzle {
-  ScoredPuzzle.new(inputs_of(rows, words), none)
+fn conclusion_of(rows: Str, words: Str, take answer: Answer) -> Conclusion {
+  Conclusion.of(Round { scored: ScoredPuzzle.new(inputs_of(rows, words), none), answer })
 }
 
 fn last_line(fill: Fill?, over_budget: Size, out_of_retries: Size) -> Text {
   answer = Answer { fill, over_budget, out_of_retries, stats: Stats {} }
-  lines = text(scored_puzzle("..", "at;0"), answer, shows_scores: false)
+  lines = text(conclusion_of("..", "at;0", answer), Extras {})
   lines.lines().last() else panic("there's always a verdict")
 }
 
@@ -21,20 +21,20 @@ test last_line {
 
 test "a slot that no word fits is named" {
   answer = Answer { fill: none, over_budget: 0, out_of_retries: 0, stats: Stats {} }
-  expect text(scored_puzzle(".. #X", "at;0"), answer, shows_scores: false)
+  expect text(conclusion_of(".. #X", "at;0", answer), Extras {})
     == "There is no fill: no word in the list fits 2-Down.\n"
 }
 
 test "a slot isn't blamed while there may be a fill" {
   answer = Answer { fill: none, over_budget: 0, out_of_retries: 1, stats: Stats {} }
-  expect text(scored_puzzle(".. #X", "at;0"), answer, shows_scores: false)
+  expect text(conclusion_of(".. #X", "at;0", answer), Extras {})
     == "No fill was found, but there may be one: 1 branch ran out of retries.\n"
 }
 
 // The line above the verdict.
 fn summary(rows: Str, words: Str, fill: Fill) -> Text {
   answer = Answer { fill, over_budget: 1, out_of_retries: 0, stats: Stats {} }
-  lines = text(scored_puzzle(rows, words), answer, shows_scores: true)
+  lines = text(conclusion_of(rows, words, answer), Extras { scores: true })
   lines.lines().last_items(2)[0]
 }
 
@@ -72,12 +72,13 @@ test "the last line of --cleanest has the final search's reasons, and either dou
     ),
   )
 
-  scored = scored_puzzle("..", "at;50")
   answer = Answer { fill: [0], over_budget: each(0, 5), out_of_retries: 0, stats: Stats {} }
   final_search = Answer { fill: none, over_budget, out_of_retries, stats: Stats {} }
-  expect cleanest_text(scored, answer, final_search)
-    == "{text(scored, answer, shows_scores: true)}{expected}\n"
-  expect cleanest_exit_code(answer, final_search)
+  plain = conclusion_of("..", "at;50", answer)
+  cleanest = Conclusion { ..plain, cleaner: Cleaner.after(final_search) }
+  extras = Extras { scores: true }
+  expect text(cleanest, extras) == "{text(plain, extras)}{expected}\n"
+  expect exit_code(cleanest)
     == if answer.over_budget + over_budget + out_of_retries > 0 { 3 } else { 0 }
 }
 
