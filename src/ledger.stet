@@ -3,9 +3,10 @@
 part proofs/ledger
 
 import ./puzzle { Fill }
-import ./search { Placed }
+import ./search { Budget, Finding, Placed, cut_short }
 
-pub type Outcome = filled(Fill, Placed) | no_fill(Placed) | over_budget(Placed) | out_of_retries
+// How a branch ended: with what a worker's search of it found, or with no search that got that far.
+pub type Outcome = searched(Finding) | out_of_retries
 
 // How much searching an answer took.
 pub data Stats {
@@ -38,6 +39,7 @@ pub data Answer { fill: Fill?, over_budget: Size, out_of_retries: Size, stats: S
 pub data Turn { branch: Size, failures: Size }
 
 pub type Ledger {
+  pub readonly budget: Budget,  // of each branch
   pub readonly outcomes: List<Outcome?>,
   pub readonly started: Size,                     // how many branches have been handed out
   pub readonly waiting: Map<Size, Size> = Map(),  // the failures of each that's been put back
@@ -49,16 +51,22 @@ pub type Ledger {
   claim every branch in 0..@first_filled { not has_fill(@outcomes[branch]) }
   claim @first_filled == @outcomes.size or has_fill(@outcomes[@first_filled])
 
-spec fn has_fill(outcome: Outcome?) -> Bool { outcome is some(:filled(_, _)) }
+spec fn has_fill(outcome: Outcome?) -> Bool { outcome is some(:searched(:filled(_, _))) }
 
 spec fn has_fill_before(outcomes: [Outcome?], branch: Int) -> Bool {
   any earlier in 0..outcomes.size { earlier < branch and has_fill(outcomes[earlier]) }
 }
 
-pub fn Ledger.new(branch_count: Size) -> Ledger {
+pub fn Ledger.new(branch_count: Size, budget: Budget) -> Ledger {
   claim result.outcomes.size == branch_count and result.started == 0 and result.waiting.is_empty()
+  claim result.budget == budget
 
-  Ledger { outcomes: List.filled(branch_count, none), started: 0, first_filled: branch_count }
+  Ledger {
+    budget,
+    outcomes: List.filled(branch_count, none),
+    started: 0,
+    first_filled: branch_count,
+  }
 }
 
 // Says whether the branch may be cancelled.
@@ -112,7 +120,7 @@ pub fn Ledger.start_next(edit self) -> Turn? {
     }
   }
 
-  claim @outcomes == old @outcomes
+  claim @outcomes == old @outcomes and @budget == old @budget
 
   if not @has_next() { return none }
   branch = @first_in_line()
@@ -123,7 +131,7 @@ pub fn Ledger.start_next(edit self) -> Turn? {
 // Leaves a branch for the next worker that's free.
 pub fn Ledger.put_back(edit self, turn: Turn) {
   require turn.branch < @started, @outcomes[turn.branch] is none, not @waiting.has(turn.branch)
-  claim @outcomes == old @outcomes and @started == old @started
+  claim @outcomes == old @outcomes and @started == old @started and @budget == old @budget
   claim every branch in 0..@outcomes.size {
     @waiting.get(branch)
       == if branch == turn.branch { some(turn.failures) } else { (old @waiting).get(branch) }
@@ -134,13 +142,13 @@ pub fn Ledger.put_back(edit self, turn: Turn) {
 
 pub fn Ledger.record(edit self, branch: Size, take outcome: Outcome) {
   require branch < @started, @outcomes[branch] is none, not @waiting.has(branch)
-  claim @outcomes.size == old @outcomes.size and @started == old @started
+  claim @outcomes.size == old @outcomes.size and @started == old @started and @budget == old @budget
   claim identical(@waiting, old @waiting)
   claim every other in 0..@outcomes.size {
     @outcomes[other] == if other == branch { some(old outcome) } else { (old @outcomes)[other] }
   }
 
-  if outcome is :filled(_, _) { @first_filled = min(@first_filled, branch) }
+  if outcome is :searched(:filled(_, _)) { @first_filled = min(@first_filled, branch) }
   @outcomes[branch] = outcome
 }
 
@@ -164,7 +172,8 @@ pub fn Ledger.answer(self) -> Answer? {
   // The fill is the earliest branch's that has one, and only the branches before it are counted.
   claim if result is some(answer) {
     every branch in 0..@outcomes.size {
-      if @outcomes[branch] is some(:filled(fill, _)) and not has_fill_before(@outcomes, branch) {
+      if @outcomes[branch] is some(:searched(:filled(fill, _)))
+          and not has_fill_before(@outcomes, branch) {
         answer.fill == fill and counts_match(answer, @outcomes[..branch])
       }
     }
@@ -177,19 +186,21 @@ pub fn Ledger.answer(self) -> Answer? {
   // The stats count the fill's own branch too, and none after it.
   claim if result is some(answer) {
     answer.stats.branches == @outcomes.size
-      and (has_fill_before(@outcomes, @outcomes.size) or stats_match(answer.stats, @outcomes))
+      and (has_fill_before(@outcomes, @outcomes.size)
+        or stats_match(answer.stats, @outcomes, @budget))
       and every branch in 0..@outcomes.size {
         if has_fill(@outcomes[branch]) and not has_fill_before(@outcomes, branch) {
-          stats_match(answer.stats, @outcomes[..branch + 1])
+          stats_match(answer.stats, @outcomes[..branch + 1], @budget)
         }
       }
   }
 
   if not @has_answer() { return none }
   earlier = @outcomes[..@first_filled]
+  winner = @outcomes.get(@first_filled)
   Answer {
-    fill: if @outcomes.get(@first_filled) is some(some(:filled(fill, _))) { fill } else { none },
-    over_budget: earlier.count(outcome => outcome is some(:over_budget(_))),
+    fill: if winner is some(some(:searched(:filled(fill, _)))) { fill } else { none },
+    over_budget: earlier.count(outcome => outcome is some(:searched(:over_budget))),
     out_of_retries: earlier.count(outcome => outcome is some(:out_of_retries)),
     stats: @stats(),
   }
@@ -201,43 +212,37 @@ fn Ledger.stats(self) -> Stats {
   Stats {
     branches: @outcomes.size,
     searched: counted.count(outcome => outcome is not some(:out_of_retries)),
-    placed: counted.sum(placed_by),
+    placed: counted.sum(outcome => {
+      if outcome is some(:searched(finding)) { i128(finding.placed(@budget)) } else { 0 }
+    }),
     longest: counted.filter_map(placed_to_finish).max(),
-  }
-}
-
-fn placed_by(outcome: Outcome?) -> i128 {
-  match outcome {
-    some(:filled(_, placed) | :no_fill(placed) | :over_budget(placed)) => placed
-    some(:out_of_retries) | none => 0
   }
 }
 
 // Returns none unless the branch found a fill, or found that it has none.
 fn placed_to_finish(outcome: Outcome?) -> Placed? {
-  if outcome is some(:filled(_, placed) | :no_fill(placed)) { placed } else { none }
+  if outcome is some(:searched(:filled(_, placed) | :no_fill(placed))) { placed } else { none }
 }
 
 spec fn counts_match(answer: Answer, outcomes: [Outcome?]) -> Bool {
-  answer.over_budget == outcomes.count(outcome => outcome is some(:over_budget(_)))
+  answer.over_budget == outcomes.count(outcome => outcome is some(:searched(:over_budget)))
     and answer.out_of_retries == outcomes.count(outcome => outcome is some(:out_of_retries))
 }
 
-spec fn stats_match(stats: Stats, outcomes: [Outcome?]) -> Bool {
-  stats.searched
-      == outcomes.count(outcome => outcome is some(:filled(_, _) | :no_fill(_) | :over_budget(_)))
+spec fn stats_match(stats: Stats, outcomes: [Outcome?], budget: Budget) -> Bool {
+  stats.searched == outcomes.count(outcome => outcome is some(:searched(_)))
     and stats.placed == outcomes.sum(outcome => {
-      if outcome is some(:filled(_, words) | :no_fill(words) | :over_budget(words)) {
-        words
-      } else {
-        0
+      match outcome {
+        some(:searched(:filled(_, words) | :no_fill(words))) => words
+        some(:searched(:over_budget)) => budget
+        some(:out_of_retries) | none => 0
       }
     })
     and (stats.longest is none or any outcome in outcomes {
-      outcome is some(:filled(_, words) | :no_fill(words)) and stats.longest == words
+      outcome is some(:searched(:filled(_, words) | :no_fill(words))) and stats.longest == words
     })
     and every outcome in outcomes {
-      if outcome is some(:filled(_, words) | :no_fill(words)) {
+      if outcome is some(:searched(:filled(_, words) | :no_fill(words))) {
         stats.longest is some(most) and words <= most
       }
     }
@@ -249,7 +254,7 @@ pub fn Answer.is_certain(self) -> Bool { @over_budget == 0 and @out_of_retries =
 // Two runs give the same answer, whatever order their branches ended in and whichever were
 // cancelled, as long as a branch that ended in both ended the same way.
 pub proof fn order_makes_no_difference(a: Ledger, b: Ledger) {
-  require a.outcomes.size == b.outcomes.size
+  require a.outcomes.size == b.outcomes.size, a.budget == b.budget
   require every branch in 0..a.outcomes.size {
     a.outcomes[branch] is none
       or b.outcomes[branch] is none
@@ -264,9 +269,9 @@ pub proof fn order_makes_no_difference(a: Ledger, b: Ledger) {
 pub proof fn certain_answers_hide_nothing(ledger: Ledger, branch: Size) {
   require branch < ledger.outcomes.size
   claim if ledger.answer() is some(answer) and answer.is_certain() {
-    ledger.outcomes[branch] is some(:no_fill(_))
+    ledger.outcomes[branch] is some(:searched(:no_fill(_)))
       or (answer.fill is some(fill) and any winner in 0..=branch {
-        ledger.outcomes[winner] is some(:filled(found, _)) and found == fill
+        ledger.outcomes[winner] is some(:searched(:filled(found, _))) and found == fill
       })
   }
 }

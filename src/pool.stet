@@ -41,7 +41,7 @@ pub fn find_answer(puzzle: Puzzle, openings: [Opening], settings: Settings) -> A
 
   // No fill is recorded, and so none can cancel a branch, unless it's a real one of that branch.
   claim before Branches.record(branch, outcome) {
-    if outcome is :filled(fill, _) {
+    if outcome is :searched(:filled(fill, _)) {
       branch < openings.size and is_in_branch(fill, puzzle, openings[branch])
     }
   }
@@ -56,11 +56,13 @@ pub fn find_answer(puzzle: Puzzle, openings: [Opening], settings: Settings) -> A
 
   // The answer is the ledger's, and the ledger has every branch.
   claim last Ledger.answer returned answer and answer == result
-  claim before Ledger.new(branch_count) { branch_count == openings.size }
+  claim before Ledger.new(branch_count, budget) {
+    branch_count == openings.size and budget == settings.budget
+  }
 
   job_line = protocol.line(Job { puzzle, budget: settings.budget })
   work = Work { puzzle, job_line, openings, settings }
-  with Branches = Ledger.new(openings.size) {
+  with Branches = Ledger.new(openings.size, settings.budget) {
     work.share_out(min(settings.workers, openings.size))
 
     // If branches are left, all the workers were given up. They may have crowded each other out,
@@ -130,7 +132,7 @@ fn Work.keep_a_worker_busy(self, is_alone: Bool) {
     ) else continue
 
     Branches.record(turn.branch, outcome)
-    if outcome is :filled(_, _) or Branches.has_answer() { less_to_do.wake_all() }
+    if outcome is :searched(:filled(_, _)) or Branches.has_answer() { less_to_do.wake_all() }
   }
 
   if worker.take() is some(process) { process.stop() }
@@ -202,16 +204,16 @@ fn Work.see_through(self, edit worker: WorkerProcess?, turn: Turn, is_alone: Boo
   }
 
   // Any other outcome is what a worker said of this branch's opening.
-  claim if result is some(outcome) and outcome is not :out_of_retries {
+  claim if result is some(:searched(found)) {
     last WorkerProcess.search(_, opening) returned finding
       and opening == @openings[turn.branch]
-      and is_same(outcome, finding, @settings.budget)
+      and finding == found
   }
 
   branch = turn.branch
   var failures = turn.failures
   loop {
-    return outcome_of(@attempt(edit worker, @openings[branch]), @settings.budget) catch fault {
+    return Outcome.searched(@attempt(edit worker, @openings[branch])) catch fault {
       if tasks.is_canceled() { return none }
       if failures == @settings.retries {
         Log.line("gridfill: branch {branch + 1}: {fault}, and there are no retries left")
@@ -236,22 +238,6 @@ fn pause_before(retry: Int, failure: LogLine) -> Bool {
   pause = backoff.delay_after(retry, first_pause, longest_pause)
   Log.line("gridfill: {failure}, retrying in {pause}")
   tasks.sleep(pause) is :woke
-}
-
-pub spec fn is_same(outcome: Outcome, finding: Finding, budget: Budget) -> Bool {
-  match finding {
-    :filled(fill, placed) => outcome == :filled(fill, placed)
-    :no_fill(placed) => outcome == :no_fill(placed)
-    :over_budget => outcome == :over_budget(budget)
-  }
-}
-
-fn outcome_of(take finding: Finding, budget: Budget) -> Outcome {
-  match finding {
-    :filled(fill, placed) => :filled(fill, placed)
-    :no_fill(placed) => :no_fill(placed)
-    :over_budget => :over_budget(budget)
-  }
 }
 
 // Starts a worker if there's none, and leaves none if it fails.

@@ -5,7 +5,6 @@ import ./grid
 import ./ledger {
   Ledger, Outcome, certain_answers_hide_nothing, finished_branches_decide, on_budget,
 }
-import ./pool { is_same }
 import ./puzzle { Fill, Puzzle, is_entry, is_written }
 import ./scores { Floor, Inputs, ScoredPuzzle, clean_fills_survive_a_cut, ranks_in }
 import ./search {
@@ -48,11 +47,9 @@ pub proof fn searches_find_the_earliest(
 
 // What's known of an outcome: the search missed nothing, and the pool has checked its fill.
 spec fn is_true_of(outcome: Outcome?, puzzle: Puzzle, opening: Opening) -> Bool {
-  match outcome {
-    some(:filled(fill, placed)) =>
-      is_in_branch(fill, puzzle, opening) and misses_nothing(:filled(fill, placed), puzzle, opening)
-    some(:no_fill(placed)) => misses_nothing(:no_fill(placed), puzzle, opening)
-    some(:over_budget(_)) | some(:out_of_retries) | none => true
+  if outcome is some(:searched(finding)) {
+    misses_nothing(finding, puzzle, opening)
+      and if finding is :filled(fill, _) { is_in_branch(fill, puzzle, opening) }
   }
 }
 
@@ -98,7 +95,7 @@ pub proof fn beaten_branches_cannot_win(
   require is_in_branch(lost, puzzle, openings[branch])
   claim if ledger.is_beaten(branch) {
     any outcome in ledger.outcomes {
-      outcome is some(:filled(fill, _)) and puzzle.is_fill(fill) and fill < lost
+      outcome is some(:searched(:filled(fill, _))) and puzzle.is_fill(fill) and fill < lost
     }
   }
 }
@@ -120,14 +117,14 @@ pub proof fn the_longest_branch_is_budget_enough(
   require every branch, opening in openings {
     if first.outcomes[branch] is some(outcome) {
       searcher.search(opening, budget) returns _
-        and is_same(outcome, searcher.search(opening, budget), budget)
+        and outcome == :searched(searcher.search(opening, budget))
     }
   }
 
   require every branch, opening in openings {
     if again.outcomes[branch] is some(outcome) {
       searcher.search(opening, smaller) returns _
-        and is_same(outcome, searcher.search(opening, smaller), smaller)
+        and outcome == :searched(searcher.search(opening, smaller))
     }
   }
 

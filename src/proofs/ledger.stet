@@ -2,17 +2,13 @@
 part of ledger
 
 // What an outcome becomes on a smaller budget.
-pub spec fn on_budget(outcome: Outcome, smaller: Placed) -> Outcome {
-  match outcome {
-    :filled(_, placed) | :no_fill(placed) if placed <= smaller => outcome
-    :out_of_retries => outcome
-    else => :over_budget(smaller)
-  }
+pub spec fn on_budget(outcome: Outcome, smaller: Budget) -> Outcome {
+  if outcome is :searched(finding) { :searched(cut_short(finding, smaller)) } else { outcome }
 }
 
 // The fill and its mark stay, as long as the budget covers the finished branches that the stats
 // count.
-pub proof fn finished_branches_decide(first: Ledger, again: Ledger, smaller: Placed) {
+pub proof fn finished_branches_decide(first: Ledger, again: Ledger, smaller: Budget) {
   require first.outcomes.size == again.outcomes.size
   require every branch in 0..first.outcomes.size {
     if first.outcomes[branch] is some(outcome) and again.outcomes[branch] is some(second) {
@@ -30,8 +26,8 @@ pub proof fn finished_branches_decide(first: Ledger, again: Ledger, smaller: Pla
   if again.answer() is none or (a.stats.longest else 0) > smaller { return }
   prove first.first_filled == again.first_filled
   prove every end in 0..=first.first_filled {
-    first.outcomes[..end].count(outcome => outcome is some(:over_budget(_)))
-      == again.outcomes[..end].count(outcome => outcome is some(:over_budget(_)))
+    first.outcomes[..end].count(outcome => outcome is some(:searched(:over_budget)))
+      == again.outcomes[..end].count(outcome => outcome is some(:searched(:over_budget)))
   }
 
   prove every end in 0..=first.first_filled {
