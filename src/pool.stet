@@ -1,5 +1,6 @@
-// Shares the branches among the workers. Each worker has a task that takes the next branch from the
-// ledger, and either records how it ended or puts it back to be retried.
+// Shares the branches among the workers. In a team, each worker has a task that takes the next
+// branch from the ledger, and either records how it ended or puts it back for any of them to retry.
+// A lone worker has nobody to leave a branch to, so it retries its own.
 import backoff
 import tasks
 import ./ledger { Answer, Ledger, Outcome, Turn }
@@ -46,13 +47,16 @@ pub fn find_answer(puzzle: Puzzle, openings: [Opening], settings: Settings) -> A
     }
   }
 
-  // A worker counts as alone only if it's the only one, or all the other tasks have ended.
-  claim before Work.keep_a_worker_busy(_, is_alone) {
-    not is_alone or min(settings.workers, openings.size) == 1 or Work.share_out returned _
+  // A worker counts as alone only if it's the only one, or the team's tasks have all ended.
+  claim before Work.search_alone(_) {
+    min(settings.workers, openings.size) == 1 or Work.search_as_team returned _
   }
 
   // A branch is given up with retries left only when all the tasks have ended.
-  claim before give_up_on_retries() { Work.share_out returned _ }
+  claim before give_up_on_retries() {
+    (min(settings.workers, openings.size) == 1 or Work.search_as_team returned _)
+      and Work.search_alone returned _
+  }
 
   // The answer is the ledger's, and the ledger has every branch.
   claim last Ledger.answer returned answer and answer == result
@@ -62,20 +66,16 @@ pub fn find_answer(puzzle: Puzzle, openings: [Opening], settings: Settings) -> A
 
   job_line = protocol.line(Job { puzzle, budget: settings.budget })
   work = Work { puzzle, job_line, openings, settings }
+  workers = min(settings.workers, openings.size)
   with Branches = Ledger.new(openings.size, settings.budget) {
-    work.share_out(min(settings.workers, openings.size))
+    if workers == 1 { work.search_alone() } else { work.search_as_team(workers) }
 
     // If branches are left, all the workers were given up. They may have crowded each other out,
     // where one alone can run.
-    work.keep_a_worker_busy(is_alone: true)
+    work.search_alone()
     give_up_on_retries()
     Branches.answer()
   }
-}
-
-// Returns when every task has ended, and its worker is gone.
-fn Work.share_out(self, workers: Int) {
-  tasks.each_index(workers, _ => @keep_a_worker_busy(is_alone: workers == 1))
 }
 
 // With no worker left, the branches that are waiting for a retry will never get it.
@@ -93,20 +93,20 @@ fn give_up_on_retries() {
   }
 }
 
-// `is_alone` says that no other task has a worker, or ever will while this one runs.
-fn Work.keep_a_worker_busy(self, is_alone: Bool) {
+// Returns when every task has ended, and its worker is gone.
+fn Work.search_as_team(self, workers: Int) { tasks.each_index(workers, _ => @keep_a_worker_busy()) }
+
+// One of a team's tasks.
+fn Work.keep_a_worker_busy(self) {
   claim before Branches.record(branch, outcome) {
-    last Work.see_through(_, _, seen, _) returned some(ended)
+    last Work.search_or_put_back(_, _, seen) returned some(ended)
       and seen.branch == branch
       and ended == outcome
   }
 
   // No branch is taken on with no worker to give it to, and each comes with the ledger's count.
-  claim before Work.see_through(_, held, turn, alone) {
-    held is not none
-      and alone == is_alone
-      and last Branches.start_next returned some(given)
-      and given == turn
+  claim before Work.search_or_put_back(_, held, turn) {
+    held is not none and last Branches.start_next returned some(given) and given == turn
   }
 
   var worker: WorkerProcess? = none
@@ -125,10 +125,8 @@ fn Work.keep_a_worker_busy(self, is_alone: Bool) {
     }
 
     outcome = tasks.cancel_when(
-      () => @see_through(edit worker, turn, is_alone),
-      () => {
-        _ = less_to_do.wait_until(forever, () => Branches.is_beaten(turn.branch))
-      },
+      () => @search_or_put_back(edit worker, turn),
+      () => wait_until_beaten(turn.branch),
     ) else continue
 
     Branches.record(turn.branch, outcome)
@@ -136,6 +134,46 @@ fn Work.keep_a_worker_busy(self, is_alone: Bool) {
   }
 
   if worker.take() is some(process) { process.stop() }
+}
+
+// Makes one attempt at the branch. Returns none if it's put back to be retried, or if the task is
+// canceled.
+fn Work.search_or_put_back(self, edit worker: WorkerProcess?, turn: Turn) -> Outcome? {
+  require turn.failures <= @settings.retries, worker is not none
+
+  // The attempt that's counted is a worker's search of this branch.
+  claim WorkerProcess.search.calls.size == 1
+  claim before WorkerProcess.search(_, opening) { opening == @openings[turn.branch] }
+  claim if result is some(:out_of_retries) { turn.failures == @settings.retries }
+  claim if result is some(:searched(found)) {
+    last WorkerProcess.search returned finding and finding == found
+  }
+
+  // The count follows the branch, which is put back only with a retry left.
+  claim Branches.put_back.calls.size <= 1
+  claim before Branches.put_back(left) {
+    left.branch == turn.branch
+      and left.failures == turn.failures + 1
+      and left.failures <= @settings.retries
+  }
+
+  Outcome.searched(@attempt(edit worker, @openings[turn.branch])) catch fault {
+    // This task takes no other branch during the pause. The cause may be a shortage that takes a
+    // while to pass, and that branch would only use up its own retries.
+    match @after_failure(turn.failures, "branch {turn.branch + 1}: {fault}") {
+      :canceled => return none
+      :give_up => return :out_of_retries
+      :retry => {
+        // The replacement may never start, so the retry goes to whichever worker is free first.
+        Branches.put_back(Turn { branch: turn.branch, failures: turn.failures + 1 })
+        return none
+      }
+    }
+  }
+}
+
+fn wait_until_beaten(branch: Size) {
+  _ = less_to_do.wait_until(forever, () => Branches.is_beaten(branch))
 }
 
 fn wait_for_answer() {
@@ -162,87 +200,99 @@ fn stand_by(take process: WorkerProcess) -> WorkerProcess? {
   none
 }
 
-// Returns none if the task is canceled, or runs out of retries.
-fn Work.start_with_retries(self) -> WorkerProcess? {
-  var retried = 0
+// Searches the branches that are left, while no other task has a worker. So no fill can beat the
+// branch in hand, and there's nothing to stand by for.
+fn Work.search_alone(self) {
+  claim before Branches.record(branch, outcome) {
+    last Work.search_with_retries(_, _, seen) returned some(ended)
+      and seen.branch == branch
+      and ended == outcome
+  }
+
+  // No branch is taken on with no worker to give it to, and each comes with the ledger's count.
+  claim before Work.search_with_retries(_, held, turn) {
+    held is not none and last Branches.start_next returned some(given) and given == turn
+  }
+
+  var worker: WorkerProcess? = none
+  while not tasks.is_canceled() and Branches.has_next() {
+    if worker is none { worker = @start_with_retries() else return }
+    turn = Branches.start_next() else panic("no other task takes a branch")
+    outcome = @search_with_retries(edit worker, turn) else break
+    Branches.record(turn.branch, outcome)
+  }
+
+  if worker.take() is some(process) { process.stop() }
+}
+
+// Keeps the branch until it ends, so a replacement that can't be started costs it a retry too.
+// Returns none if the task is canceled.
+fn Work.search_with_retries(self, edit worker: WorkerProcess?, turn: Turn) -> Outcome? {
+  require turn.failures <= @settings.retries
+  claim turn.failures + Work.replace_and_attempt.calls.size <= @settings.retries + 1
+  claim if result is some(:out_of_retries) {
+    turn.failures + Work.replace_and_attempt.calls.size == @settings.retries + 1
+  }
+
+  claim Branches.put_back never called
+
+  // Any other outcome is what a worker said of this branch's opening.
+  claim before WorkerProcess.search(_, opening) { opening == @openings[turn.branch] }
+  claim if result is some(:searched(found)) {
+    last WorkerProcess.search returned finding and finding == found
+  }
+
+  var failures = turn.failures
   loop {
-    return WorkerProcess.start(@job_line, @settings.timeout) catch fault {
-      if tasks.is_canceled() { return none }
-      if retried == @settings.retries {
-        Log.line("gridfill: {fault}, and there are no retries left")
-        return none
+    return Outcome.searched(@replace_and_attempt(edit worker, @openings[turn.branch])) catch fault {
+      match @after_failure(failures, "branch {turn.branch + 1}: {fault}") {
+        :canceled => return none
+        :give_up => return :out_of_retries
+        :retry => failures += 1
       }
 
-      retried += 1
-      if not pause_before(retried, "{fault}") { return none }
       continue
     }
   }
 }
 
-// Returns none if the branch is put back to be retried, or if the task is canceled, so that a
-// stopped worker is never counted as a failed one.
-fn Work.see_through(self, edit worker: WorkerProcess?, turn: Turn, is_alone: Bool) -> Outcome? {
-  require turn.failures <= @settings.retries
-  claim turn.failures + Work.attempt.calls.size <= @settings.retries + 1
-  claim if result is some(:out_of_retries) {
-    turn.failures + Work.attempt.calls.size == @settings.retries + 1
-  }
+// An attempt that begins by starting a worker, if the last one was lost.
+fn Work.replace_and_attempt(self, edit worker: WorkerProcess?, opening: Opening) -> Finding {
+  if worker is none { worker = WorkerProcess.start(@job_line, @settings.timeout) }
+  @attempt(edit worker, opening)
+}
 
-  // The count follows the branch, which is put back only with a retry left.
-  claim Branches.put_back.calls.size <= 1
-  claim before Branches.put_back(left) {
-    left.branch == turn.branch
-      and left.failures == turn.failures + Work.attempt.calls.size
-      and left.failures <= @settings.retries
-  }
-
-  // Unless the worker is alone, each attempt that's counted is a worker's search of this branch.
-  claim before WorkerProcess.search(_, opening) { opening == @openings[turn.branch] }
-  claim if not is_alone and old worker is not none {
-    WorkerProcess.search.calls.size == Work.attempt.calls.size
-  }
-
-  // Any other outcome is what a worker said of this branch's opening.
-  claim if result is some(:searched(found)) {
-    last WorkerProcess.search(_, opening) returned finding
-      and opening == @openings[turn.branch]
-      and finding == found
-  }
-
-  branch = turn.branch
-  var failures = turn.failures
+// Returns none if the task is canceled, or runs out of retries.
+fn Work.start_with_retries(self) -> WorkerProcess? {
+  var failures = 0
   loop {
-    return Outcome.searched(@attempt(edit worker, @openings[branch])) catch fault {
-      if tasks.is_canceled() { return none }
-      if failures == @settings.retries {
-        Log.line("gridfill: branch {branch + 1}: {fault}, and there are no retries left")
-        return :out_of_retries
-      }
-
-      // The cause may be a shortage that takes a while to pass. This task takes no other branch
-      // meanwhile, since it would only use up its own retries.
+    return WorkerProcess.start(@job_line, @settings.timeout) catch fault {
+      if @after_failure(failures, "{fault}") is not :retry { return none }
       failures += 1
-      if not pause_before(failures, "branch {branch + 1}: {fault}") { return none }
-      if is_alone { continue }
-
-      // The replacement may never start, so the retry goes to whichever worker is free first.
-      Branches.put_back(Turn { branch, failures })
-      return none
+      continue
     }
   }
 }
 
-// Logs the failure that calls for this retry, and waits. Returns false if the task is canceled.
-fn pause_before(retry: Int, failure: LogLine) -> Bool {
-  pause = backoff.delay_after(retry, first_pause, longest_pause)
+type Next = retry | give_up | canceled
+
+// The one rule for retrying, whether it's a start or a branch. It logs the failure, and pauses if
+// there's to be a retry. A worker that was stopped because the task is canceled hasn't failed.
+fn Work.after_failure(self, earlier_failures: Size, failure: LogLine) -> Next {
+  if tasks.is_canceled() { return :canceled }
+  if earlier_failures == @settings.retries {
+    Log.line("gridfill: {failure}, and there are no retries left")
+    return :give_up
+  }
+
+  pause = backoff.delay_after(earlier_failures + 1, first_pause, longest_pause)
   Log.line("gridfill: {failure}, retrying in {pause}")
-  tasks.sleep(pause) is :woke
+  if tasks.sleep(pause) is :woke { :retry } else { :canceled }
 }
 
-// Starts a worker if there's none, and leaves none if it fails.
+// Has the worker search a branch. If that fails, the worker is stopped, and none is left.
 fn Work.attempt(self, edit worker: WorkerProcess?, opening: Opening) -> Finding {
-  var process = worker.take() else WorkerProcess.start(@job_line, @settings.timeout)
+  var process = worker.take() else panic("a branch is only given to a worker")
   finding = @checked(opening, process.search(opening)) catch fault {
     process.stop()
     fail fault

@@ -388,6 +388,18 @@ test "a lone worker's replacement that can't be started counts as a failed attem
   )
 }
 
+test "a lone worker's failed starts cost a branch only while it's being retried" with scenarios {
+  parts = [Part { ending: :filled, mishaps: [:crash] }, Part { ending: :filled }]
+  with_parts_on(Machine { room: 1, dud: :dies_at_once }, parts, () => {
+    on_the_branch = "gridfill: branch 1: a worker crashed, retrying in 100ms\n"
+      + "gridfill: branch 1: a worker crashed, and there are no retries left\n"
+    on_no_branch = "gridfill: a worker crashed, retrying in 100ms\n"
+      + "gridfill: a worker crashed, and there are no retries left\n"
+    expect run_command("grid words -j 1 --retries 1").stderr
+      == on_the_branch + on_no_branch.repeat(2) + "gridfill: there's no worker to search with\n"
+  })
+}
+
 test "a branch whose worker fails is retried, and the answer shows no sign of it" with scenarios {
   mishap = each(Mishap.all)
   with_parts([Part { ending: :filled, mishaps: [mishap] }, Part { ending: :filled }], () => {
