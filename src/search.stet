@@ -137,8 +137,8 @@ pub fn Searcher.extensions(self, opening: Opening) -> List<Opening> {
   longer
 }
 
-// A slot that isn't yet known to be alive. Its words up to `last_failed` have all been tried.
-data Doubt { slot: Size, last_failed: Rank? = none }
+// A slot that may yet turn out to be dead. Its words up to `last_failed` have all been tried.
+data Suspect { slot: Size, last_failed: Rank? = none }
 
 // A slot is dead if each of its words would leave some slot with none, even as the first word to be
 // placed. The slots take turns to try one, so that a hard slot doesn't hold up finding a dead one.
@@ -149,34 +149,27 @@ pub fn Searcher.has_dead_slot(self) -> Bool {
   claim every fill: Fill { not (result and @index.puzzle.is_fill(fill)) }
   claim terminates
 
-  var candidates = copy (@start else return true), doubts = Deque<Doubt>()
+  var candidates = copy (@start else return true), suspects = Deque<Suspect>()
   start = candidates.checkpoint()
   for slot in 0..@index.slots.size {
-    invariant every doubt in doubts.items() { doubt.has_passed_no_fill(@index.puzzle) }
+    invariant every suspect in suspects.items() { suspect.has_passed_no_fill(@index.puzzle) }
 
-    doubts.push_back(Doubt { slot })
+    suspects.push_back(Suspect { slot })
   }
 
-  while doubts.pop_front() is some(doubt) {
-    invariant every each in doubts.items() { each.has_passed_no_fill(@index.puzzle) }
+  while suspects.pop_front() is some(suspect) {
+    invariant every each in suspects.items() { each.has_passed_no_fill(@index.puzzle) }
     invariant candidates.checkpoint() == start and every fill: Fill {
       if @index.puzzle.is_fill(fill) { candidates.allows(@index, fill) }
     }
 
-    decreases (doubts.size, doubts.items().sum(each => each.words_left(@index.puzzle)))
+    decreases (suspects.size, suspects.items().sum(each => each.words_left(@index.puzzle)))
 
-    spec at_start = candidates
-    word = candidates.next_word(@index, doubt.slot, doubt.last_failed) else return true
-    if candidates.place(@index, doubt.slot, word) {
-      // A word that can be placed after others could have been placed first. And those others may
-      // leave just the right words, in a slot that would have had thousands to try.
-      doubts.retain(other => {
-        invariant candidates.follows(at_start)
-
-        not place_next_word(edit candidates, @index, other)
-      })
+    word = candidates.next_word(@index, suspect.slot, suspect.last_failed) else return true
+    if candidates.place(@index, suspect.slot, word) {
+      suspects = clear_by_placing_more(edit candidates, @index, suspects)
     } else {
-      doubts.push_back(Doubt { slot: doubt.slot, last_failed: word })
+      suspects.push_back(Suspect { slot: suspect.slot, last_failed: word })
     }
 
     candidates.undo(start)
@@ -185,14 +178,37 @@ pub fn Searcher.has_dead_slot(self) -> Bool {
   false
 }
 
+// Places each suspect's next word on top of those that are there, and returns the suspects whose
+// word wouldn't go in. That word isn't counted as failed, since it may go in by itself.
+//
+// A word that can be placed after others could have been placed first, so its slot is alive. And
+// those others may leave just the right words, in a slot that would have had thousands to try.
+fn clear_by_placing_more(
+  edit candidates: Candidates,
+  index: WordIndex,
+  suspects: Deque<Suspect>,
+) -> Deque<Suspect> {
+  proved require every suspect in suspects.items() { suspect.has_passed_no_fill(index.puzzle) }
+  claim every suspect in result.items() { suspect.has_passed_no_fill(index.puzzle) }
+  claim result.size <= suspects.size and candidates.follows(old candidates)
+
+  var uncleared = Deque<Suspect>()
+  for suspect in suspects {
+    is_placed = place_next_word(edit candidates, index, suspect)
+    if not is_placed { uncleared.push_back(suspect) }
+  }
+
+  uncleared
+}
+
 // Returns false, and leaves the candidates as they were, if the slot's next word fails too.
-fn place_next_word(edit candidates: Candidates, index: WordIndex, doubt: Doubt) -> Bool {
-  proved require doubt.has_passed_no_fill(index.puzzle)
+fn place_next_word(edit candidates: Candidates, index: WordIndex, suspect: Suspect) -> Bool {
+  proved require suspect.has_passed_no_fill(index.puzzle)
   claim candidates.follows(old candidates)
 
-  word = candidates.next_word(index, doubt.slot, doubt.last_failed) else return false
+  word = candidates.next_word(index, suspect.slot, suspect.last_failed) else return false
   before = candidates.checkpoint()
-  is_placed = candidates.place(index, doubt.slot, word)
+  is_placed = candidates.place(index, suspect.slot, word)
   if not is_placed { candidates.undo(before) }
   is_placed
 }

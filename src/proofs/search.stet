@@ -42,7 +42,7 @@ spec fn has_passed_no_fill(
 }
 
 // Each fill's word in the slot has yet to be tried.
-spec fn Doubt.has_passed_no_fill(self, puzzle: Puzzle) -> Bool {
+spec fn Suspect.has_passed_no_fill(self, puzzle: Puzzle) -> Bool {
   @slot < puzzle.grid.slots.size
     and (if @last_failed is some(failed) { puzzle.has_length_of(@slot, failed) } else { true })
     and every fill: Fill {
@@ -50,7 +50,7 @@ spec fn Doubt.has_passed_no_fill(self, puzzle: Puzzle) -> Bool {
     }
 }
 
-spec fn Doubt.words_left(self, puzzle: Puzzle) -> Int {
+spec fn Suspect.words_left(self, puzzle: Puzzle) -> Int {
   max(puzzle.words.size - if @last_failed is some(failed) { failed + 1 } else { 0 }, 0)
 }
 
