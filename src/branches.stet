@@ -13,6 +13,13 @@ pub spec fn is_split_of(puzzle: Puzzle, openings: [Opening]) -> Bool {
     }
 }
 
+// How far to split.
+type Goal = branches(Int) | every_slot
+
+fn Goal.is_met_by(self, branch_count: Int) -> Bool {
+  self is :branches(wanted) and branch_count >= wanted
+}
+
 // Returns the branches' openings. Each fill is in exactly one branch, and comes before all the
 // fills of later branches. There are at least `wanted`, unless the slots run out first, and none
 // if a slot is dead.
@@ -22,10 +29,8 @@ pub fn split(puzzle: Puzzle, wanted: Int) -> List<Opening> {
   claim is_split_of(puzzle, result)
   claim terminates
 
-  // A grid with no blanks has only one branch. Asking for two puts its whole fill in the opening,
-  // where it needs no budget.
-  is_own_fill = not puzzle.grid.squares.has(grid.blank)
-  enough = if is_own_fill { max(wanted, 2) } else { wanted }
+  // A grid with no blanks is its own fill. All of it goes in the opening, where it needs no budget.
+  goal: Goal = if puzzle.grid.squares.has(grid.blank) { :branches(wanted) } else { :every_slot }
 
   searcher = Searcher.new(puzzle)
   if searcher.has_dead_slot() { return [] }
@@ -34,13 +39,13 @@ pub fn split(puzzle: Puzzle, wanted: Int) -> List<Opening> {
   for _ in puzzle.grid.slots {
     invariant is_split_of(puzzle, openings)
 
-    if openings.size >= enough { break }
+    if goal.is_met_by(openings.size) { break }
 
     var finer = List<Opening>()
     for done, opening in openings {
       invariant is_split_of(puzzle, finer + openings[done..])
 
-      has_enough = finer.size + (openings.size - done) >= enough
+      has_enough = goal.is_met_by(finer.size + (openings.size - done))
       if has_enough { finer.push(opening) } else { finer.append(searcher.extensions(opening)) }
     }
 

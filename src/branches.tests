@@ -13,6 +13,10 @@ test "otherwise the earliest branches are split again" {
   expect split(puzzle_of("BE#..", "at to be"), 99) == [[2, 0], [2, 1]]
 }
 
+test "a grid with no blanks has its whole fill in its one opening" {
+  expect split(puzzle_of("BE#AT", "at to be"), each(1, 2, 99)) == [[2, 0]]
+}
+
 test "a puzzle that plainly has no fill has no branches" {
   expect split(puzzle_of("...", "at"), 2) == []
 }
