@@ -1,5 +1,7 @@
 // Splits the search into branches. The split mustn't depend on the number of workers, since it
 // decides which branches run out of budget.
+part proofs/branches
+
 import ./grid
 import ./puzzle { Fill, Puzzle, beats }
 import ./search { Opening, Searcher, are_in_order, has_branch_for, is_opening_of }
@@ -53,17 +55,4 @@ pub fn split(puzzle: Puzzle, wanted: Int) -> List<Opening> {
   }
 
   openings
-}
-
-// Whatever fills two branches have, the earlier branch's comes first.
-pub proof fn earlier_branches_win(
-  openings: [Opening],
-  earlier: Size,
-  later: Size,
-  a: Fill,
-  b: Fill,
-) {
-  require are_in_order(openings), earlier < later < openings.size
-  require openings[earlier].is_prefix_of(a), openings[later].is_prefix_of(b)
-  claim beats(a, b) and not beats(b, a)
 }

@@ -52,15 +52,6 @@ pub spec fn Candidates.was_settled_on(
     and is_settled(rewound(@chunks, @trail, point.trail_size), @starts, index, placed)
 }
 
-// Once every slot has had a word placed in it, they make a real fill.
-pub proof fn settled_words_are_a_fill(candidates: Candidates, index: WordIndex, fill: [Rank]) {
-  claim if candidates.is_settled_on(index, fill) and fill.size >= index.slots.size {
-    index.puzzle.is_fill(fill)
-  } by {
-    lone_words_are_a_fill(candidates.chunks, candidates.starts, index, fill)
-  }
-}
-
 // Each checkpoint of the earlier state still leads back to where it did.
 pub spec fn Candidates.follows(self, earlier: Candidates) -> Bool {
   @starts == earlier.starts

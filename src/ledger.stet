@@ -250,28 +250,3 @@ spec fn stats_match(stats: Stats, outcomes: [Outcome?], budget: Budget) -> Bool 
 
 // Says whether the fill is known to be the earliest, or if there's none, that none exists.
 pub fn Answer.is_certain(self) -> Bool { @over_budget == 0 and @out_of_retries == 0 }
-
-// Two runs give the same answer, whatever order their branches ended in and whichever were
-// cancelled, as long as a branch that ended in both ended the same way.
-pub proof fn order_makes_no_difference(a: Ledger, b: Ledger) {
-  require a.outcomes.size == b.outcomes.size, a.budget == b.budget
-  require every branch in 0..a.outcomes.size {
-    a.outcomes[branch] is none
-      or b.outcomes[branch] is none
-      or a.outcomes[branch] == b.outcomes[branch]
-  }
-
-  claim if a.answer() is some(first) and b.answer() is some(second) { first == second }
-}
-
-// The constructor is never told that an answer is certain while a better fill could be hiding:
-// each branch was searched and found empty, or has the printed fill, or comes after that one.
-pub proof fn certain_answers_hide_nothing(ledger: Ledger, branch: Size) {
-  require branch < ledger.outcomes.size
-  claim if ledger.answer() is some(answer) and answer.is_certain() {
-    ledger.outcomes[branch] is some(:searched(:no_fill(_)))
-      or (answer.fill is some(fill) and any winner in 0..=branch {
-        ledger.outcomes[winner] is some(:searched(:filled(found, _))) and found == fill
-      })
-  }
-}

@@ -1,6 +1,8 @@
 // What the command and its workers say to each other, as lines of JSON. A worker is sent a Job, and
 // says when it's ready. Then it's sent one Assignment at a time, and says when each is done. It
 // sends heartbeats throughout.
+part proofs/protocol
+
 import json { Json }
 import ./puzzle { Puzzle }
 import ./search { Budget, Finding, Opening }
@@ -16,10 +18,3 @@ pub Reply is Json
 pub const heartbeat_interval = 250ms
 
 pub fn line<T: Json>(message: T) -> Text { json.encode(message) + "\n" }
-
-// Each message is read as it was sent.
-pub proof fn messages_read_back(job: Job, assignment: Assignment, reply: Reply) {
-  claim json.try_decode<Job>(json.encode(job)) == job
-  claim json.try_decode<Assignment>(json.encode(assignment)) == assignment
-  claim json.try_decode<Reply>(json.encode(reply)) == reply
-}

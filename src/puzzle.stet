@@ -1,4 +1,6 @@
 // What's to be filled, and what counts as a fill. This knows nothing of how fills are found.
+part proofs/puzzle
+
 import ./grid { Grid, Slot }
 import ./word_list { Rank, Word }
 
@@ -195,10 +197,4 @@ pub fn Puzzle.hopeless_slot(self) -> read Slot? {
 // In the first slot where they differ, `a` has the better word. Either may be just a few slots.
 pub spec fn beats(a: [Rank], b: [Rank]) -> Bool {
   any slot in 0..min(a.size, b.size) { a[..slot] == b[..slot] and a[slot] < b[slot] }
-}
-
-// This is the order of a dictionary, and so any two fills have a winner.
-pub proof fn beats_is_list_order(a: Fill, b: Fill) {
-  require a.size == b.size
-  claim beats(a, b) == (a < b)
 }

@@ -481,3 +481,12 @@ proof fn lone_word_has_one_chunk(
     }
   }
 }
+
+// Once every slot has had a word placed in it, they make a real fill.
+pub proof fn settled_words_are_a_fill(candidates: Candidates, index: WordIndex, fill: [Rank]) {
+  claim if candidates.is_settled_on(index, fill) and fill.size >= index.slots.size {
+    index.puzzle.is_fill(fill)
+  } by {
+    lone_words_are_a_fill(candidates.chunks, candidates.starts, index, fill)
+  }
+}
