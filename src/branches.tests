@@ -1,5 +1,7 @@
 import ./model
-import ./samples { cornered_puzzle, long_list_puzzle, puzzle_of, random_puzzle, themed_puzzle }
+import ./samples {
+  cornered_puzzle, each_puzzle, long_list_puzzle, puzzle_of, random_puzzle, themed_puzzle,
+}
 
 test "there's a branch for each word of the first slot, if that makes enough" {
   puzzle = puzzle_of("..#..", "at cat to be")
@@ -24,12 +26,7 @@ test "a puzzle that plainly has no fill has no branches" {
 type Wanted = Int where 1 <= it <= 40
 
 test "the branches' fills, end to end, are all the fills in order" (seed: u32, wanted: Wanted) {
-  puzzle = match each(0..3) {
-    0 => random_puzzle(seed)
-    1 => long_list_puzzle(seed)
-    else => themed_puzzle(seed)
-  }
-
+  puzzle = each_puzzle(seed, [:random, :long_list, :themed])
   fills = model.all_fills(puzzle)
   by_branch = split(puzzle, wanted)
     .flat_map(opening => { fills.filter(fill => fill[..opening.size] == opening) })
@@ -38,11 +35,7 @@ test "the branches' fills, end to end, are all the fills in order" (seed: u32, w
 }
 
 test "a search has no branch just if the model finds a dead slot" (seed: u32, wanted: Wanted) {
-  puzzle = match each(0..3) {
-    0 => cornered_puzzle(seed)
-    1 => random_puzzle(seed)
-    else => themed_puzzle(seed)
-  }
+  puzzle = each_puzzle(seed, [:cornered, :random, :themed])
 
   // With more branches wanted, the split itself may find that there's no fill.
   is_dead = model.has_dead_slot(puzzle)

@@ -2,7 +2,7 @@
 import server/scenarios { CommandResult, run_command, start_command, write_file }
 import ./model
 import ./puzzle { Puzzle }
-import ./samples { random_puzzle, scored_lines, themed_puzzle }
+import ./samples { each_puzzle, random_puzzle, scored_lines }
 
 // Runs a test's commands on a machine with the files `grid` and `words`, whose lines are given here
 // with spaces between them.
@@ -649,7 +649,7 @@ fn with_puzzle(puzzle: Puzzle, scene: fn(Str)) {
 
 test "any number of workers print the same, and it's the model's earliest fill" (seed: u32)
     with scenarios {
-  puzzle = if each(true, false) { random_puzzle(seed) } else { themed_puzzle(seed) }
+  puzzle = each_puzzle(seed)
   with_puzzle(puzzle, command => {
     result = run_command("{command} --branches 4 -j 3")
     expect result == run_command("{command} --branches 4 -j 1")
@@ -694,7 +694,7 @@ test "--by-score and --min-score give what sorting and cutting by hand does, on 
   budget: Few?,
   least: Few,
 ) with scenarios {
-  puzzle = if seed % 2 == 0 { random_puzzle(seed) } else { themed_puzzle(seed) }
+  puzzle = each_puzzle(seed)
   lines = scored_lines(puzzle, seed)
   with_puzzle(puzzle, command => {
     limited = "{command} --branches {wanted} --budget {budget else 100_000}"
@@ -746,7 +746,7 @@ test "--cleanest gives what raising the minimum by hand does, on any budget and 
   min_score: Few?,
   workers: Few,
 ) with scenarios {
-  puzzle = if seed % 2 == 0 { random_puzzle(seed) } else { themed_puzzle(seed) }
+  puzzle = each_puzzle(seed)
   lines = scored_lines(puzzle, seed)
   with_puzzle(puzzle, command => {
     limited = "{command} --branches {wanted} --budget {budget else 100_000}"
@@ -761,7 +761,7 @@ test "--cleanest gives what raising the minimum by hand does, on any budget and 
 
 test "--cleanest prints the earliest of the model's fills with the highest floor" (seed: u32)
     with scenarios {
-  puzzle = if seed % 2 == 0 { random_puzzle(seed) } else { themed_puzzle(seed) }
+  puzzle = each_puzzle(seed)
   lines = scored_lines(puzzle, seed)
   with_puzzle(puzzle, command => {
     write_scored(lines)
@@ -773,7 +773,7 @@ test "--cleanest prints the earliest of the model's fills with the highest floor
 
 // Runs a test's commands on a random puzzle with a scored list. `scene` gets the command line.
 fn with_any_score_option(seed: u32, wanted: Few, scene: fn(Str)) {
-  puzzle = if seed % 2 == 0 { random_puzzle(seed) } else { themed_puzzle(seed) }
+  puzzle = each_puzzle(seed)
   with_puzzle(puzzle, command => {
     write_scored(scored_lines(puzzle, seed))
     scene("{command} --branches {wanted} {each("", "--by-score --min-score 2", "--cleanest")}")

@@ -24,6 +24,18 @@ fn list_of(words: Str, scoring: Scoring) -> List<ScoredWord> {
   word_list.parse(words.replace(" ", "\n"), scoring) catch e { panic("a bad word: {e}") }
 }
 
+pub type Kind = random | themed | long_list | cornered
+
+// Has the test run on a puzzle of each of these kinds.
+pub fn each_puzzle(seed: u32, kinds: [Kind] = [:random, :themed]) -> Puzzle {
+  match each(kinds) {
+    :random => random_puzzle(seed)
+    :themed => themed_puzzle(seed)
+    :long_list => long_list_puzzle(seed)
+    :cornered => cornered_puzzle(seed)
+  }
+}
+
 const shapes: List<Text> = [
   "... ... ...",
   "#.. ... ..#",

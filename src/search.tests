@@ -1,6 +1,6 @@
 import random
 import ./model
-import ./samples { long_list_puzzle, puzzle_of, random_puzzle, themed_puzzle }
+import ./samples { each_puzzle, long_list_puzzle, puzzle_of, random_puzzle }
 
 const plenty = 1_000_000
 
@@ -37,7 +37,7 @@ test "a branch that's finished with its last placement isn't over budget" {
 }
 
 test "each branch finds the model's earliest fill" (seed: u32) {
-  puzzle = if each(true, false) { random_puzzle(seed) } else { themed_puzzle(seed) }
+  puzzle = each_puzzle(seed)
   searcher = Searcher.new(puzzle)
   fills = model.all_fills(puzzle)
   expect searcher.search([], plenty).is_earliest_of(fills)
@@ -56,7 +56,7 @@ test "a small budget can lose a branch's answer, but never changes it" (seed: u3
 }
 
 test "a branch finishes on just the budgets that cover the words it says it placed" (seed: u32) {
-  puzzle = if each(true, false) { random_puzzle(seed) } else { themed_puzzle(seed) }
+  puzzle = each_puzzle(seed)
   searcher = Searcher.new(puzzle)
   for opening in searcher.extensions([]) + [[]] {
     finished = searcher.search(opening, plenty)
@@ -81,7 +81,7 @@ test "it agrees with the model when letters are given and the list is long" (see
 }
 
 test "the check of a fill accepts just the model's fills" (seed: u32, slot: u8) {
-  puzzle = if each(true, false) { random_puzzle(seed) } else { themed_puzzle(seed) }
+  puzzle = each_puzzle(seed)
   fills = model.all_fills(puzzle)
   for fill in fills.first_items(5) {
     var changed = copy fill
