@@ -30,6 +30,23 @@ pub data Part {
   placed: Placed = 0,
 }
 
+// The times are few, so that branches often end together, and one is longer than the timeout.
+pub table Pace | time: Duration {
+  instant      | 0s
+  quick        | 100ms
+  slow         | 1500ms
+}
+
+pub type Mishaps = List<Mishap> where it.size <= 3
+pub type FewWords = Int where 0 <= it <= 9
+
+// Parts for a test to generate.
+pub type Script = List<(Ending, Pace, Mishaps, FewWords)> where 2 <= it.size <= 7
+
+pub fn parts_of(script: Script) -> List<Part> {
+  script.map(((ending, pace, mishaps, placed)) => Part { ending, time: pace.time, mishaps, placed })
+}
+
 pub data Attempt { branch: Size, pid: Int, began: MonotonicTime, has_replied: Bool = false }
 
 // How a worker fails if the machine has no thread or no memory to spare for it.
@@ -127,7 +144,7 @@ fn answer_assignments(parts: [Part]) {
     attempt = Stage.begin(Attempt { branch, pid: Process.pid(), began: Clock.monotonic() })
     tasks.cancel_when(() => { _ = tasks.sleep(part.time) }, worker.send_heartbeats)
     if mishap is some(kind) {
-      suffer(kind, branch)
+      act_out(kind, branch)
     } else {
       Stage.note_reply(attempt)
       worker.send(:done(finding_of(part, branch)))
@@ -135,7 +152,7 @@ fn answer_assignments(parts: [Part]) {
   }
 }
 
-fn suffer(mishap: Mishap, branch: Size) {
+fn act_out(mishap: Mishap, branch: Size) {
   match mishap {
     :crash => fail Crash {}
     :crash_mid_reply => {

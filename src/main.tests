@@ -51,7 +51,7 @@ fn fill_text(rows: Str, entries: [Str], last_lines: [Str]) -> Text {
 
 const is_earliest = "This is the earliest fill."
 
-fn earliest(rows: Str, entries: [Str]) -> CommandResult {
+fn earliest_fill(rows: Str, entries: [Str]) -> CommandResult {
   CommandResult { stdout: fill_text(rows, entries, [is_earliest]) }
 }
 
@@ -59,7 +59,7 @@ fn no_fill(line: Str) -> CommandResult { CommandResult { exit_code: 1, stdout: "
 
 test "a written entry stands, though it isn't in the list" with scenarios {
   with_files("#.. TON ..#", "at he to how ow en", () => {
-    expect run_command("grid words -j 3") == earliest("#HE TON OW#", [
+    expect run_command("grid words -j 3") == earliest_fill("#HE TON OW#", [
       "1-Across HE", "1-Down HOW", "2-Down EN", "3-Across TON", "3-Down TO", "4-Across OW",
     ])
   })
@@ -67,7 +67,7 @@ test "a written entry stands, though it isn't in the list" with scenarios {
 
 test "written entries may cross, and have digits and small letters" with scenarios {
   with_files("r2d 2.. x..", "2at 2to 2an dno xoo doe xte xoe 2ao 2tt", () => {
-    expect run_command("grid words -j 2") == earliest("R2D 2AO XTE", [
+    expect run_command("grid words -j 2") == earliest_fill("R2D 2AO XTE", [
       "1-Across R2D", "1-Down R2X", "2-Down 2AT", "3-Down DOE", "4-Across 2AO", "5-Across XTE",
     ])
   })
@@ -89,7 +89,7 @@ test "writing an entry doesn't add it to the list" with scenarios {
 
 test "a written entry can't fill another slot" with scenarios {
   with_files("..#AT", "at an", () => {
-    expect run_command("grid words") == earliest("AN#AT", ["1-Across AN", "2-Across AT"])
+    expect run_command("grid words") == earliest_fill("AN#AT", ["1-Across AN", "2-Across AT"])
   })
 }
 
@@ -102,14 +102,14 @@ test "an entry that's written twice has no fill, and isn't blamed" with scenario
 test "a branch's search goes on past a written entry" with scenarios {
   with_files("..#ZQ#..", "at an", () => {
     expect run_command("grid words --allow-repeats --branches 1")
-      == earliest("AT#ZQ#AT", ["1-Across AT", "2-Across ZQ", "3-Across AT"])
+      == earliest_fill("AT#ZQ#AT", ["1-Across AT", "2-Across ZQ", "3-Across AT"])
   })
 }
 
 test "a grid with no blanks is its own fill on any budget, whatever the list has" with scenarios {
   with_files("ZQ QZ", each("", "zq", "qz zq"), () => {
     expect run_command("grid words --allow-repeats {each("", "--branches 1 --budget 1")}")
-      == earliest("ZQ QZ", ["1-Across ZQ", "1-Down ZQ", "2-Down QZ", "3-Across QZ"])
+      == earliest_fill("ZQ QZ", ["1-Across ZQ", "1-Down ZQ", "2-Down QZ", "3-Across QZ"])
   })
 }
 
@@ -256,7 +256,7 @@ test "scores that are numbers or empty, and notes, are ignored without a score o
     write_file("grid", "\n \n..\r\n..\r\n\r\n\n")
     write_file("words", "at;-7;since 1912\n\nas; .5 ;1.2.3\nso;\nto;+5.;\nif;;-\n")
     expect run_command("grid words")
-      == earliest("AT SO", ["1-Across AT", "1-Down AS", "2-Down TO", "3-Across SO"])
+      == earliest_fill("AT SO", ["1-Across AT", "1-Down AS", "2-Down TO", "3-Across SO"])
   })
 }
 
@@ -317,7 +317,7 @@ test "--by-score ranks by each word's first score, and then by its line" with sc
     }
 
     expect run_command("grid words")
-      == earliest("AH MA", ["1-Across AH", "1-Down AM", "2-Down HA", "3-Across MA"])
+      == earliest_fill("AH MA", ["1-Across AH", "1-Down AM", "2-Down HA", "3-Across MA"])
   })
 }
 
@@ -325,7 +325,7 @@ test "a score option needs a score on every line" with scenarios {
   with_files("..", "at;50  at an;50", () => {
     expect run_command("grid words {each("--by-score", "--min-score 0", "--cleanest")}")
       == refusal("words: line 3: expected a score of one to nine digits, as in OREO;50")
-    expect run_command("grid words") == earliest("AT", ["1-Across AT"])
+    expect run_command("grid words") == earliest_fill("AT", ["1-Across AT"])
   })
 }
 
@@ -710,7 +710,8 @@ test "--by-score and --min-score give what sorting and cutting by hand does, on 
   })
 }
 
-// Follows the ticket's recipe, with searches that have no score option.
+// Searches with no score option, and then cuts the list one above the fill's floor and searches
+// again, until a search finds no fill.
 fn cleanest_by_hand(
   command: Str,
   puzzle: Puzzle,

@@ -6,13 +6,13 @@ import server/scenarios {
   CommandResult, process_with_pid, run_command, start_command, wait, write_file,
 }
 import ./actors {
-  AttemptLog, Dud, Ending, Machine, Mishap, Part, Stage, with_parts, with_parts_on,
-  with_slow_reader,
+  AttemptLog, Dud, Ending, Machine, Mishap, Mishaps, Pace, Part, Script, Stage, parts_of,
+  with_parts, with_parts_on, with_slow_reader,
 }
 
 with Stage = AttemptLog.new()
 
-const earliest = "This is the earliest fill."
+const is_earliest = "This is the earliest fill."
 
 // What the command prints if this branch's fill wins.
 fn printed(branch: Size, verdict: Str) -> Text {
@@ -44,7 +44,7 @@ test "by default there's a worker for each CPU" with scenarios {
 test "a slow worker's fill wins over a later one that was found first" with scenarios {
   with_parts([Part { ending: :filled, time: 1m }, Part { ending: :filled }], () => {
     expect run_command("grid words -j 2 --timeout 1s")
-      == CommandResult { stdout: printed(0, earliest) }
+      == CommandResult { stdout: printed(0, is_earliest) }
   })
 }
 
@@ -81,7 +81,8 @@ test "if some workers can't be started, the rest do the work" with scenarios {
   with_parts([Part { ending: :no_fill }, Part { ending: :filled }], () => {
     Exec.register_once("/proc/self/exe", exec.Script { runnable: false })
     result = run_command("grid words -j 2")
-    expect result.stdout == printed(1, earliest) and result.stderr.contains("couldn't be started")
+    expect result.stdout == printed(1, is_earliest)
+      and result.stderr.contains("couldn't be started")
   })
 }
 
@@ -90,7 +91,7 @@ test "workers that the machine has no room for don't change the answer" with sce
   parts = [Part { ending: :no_fill, time: 5s }, Part { ending: :filled }]
   with_parts_on(Machine { room: 1, dud: :dies_at_once }, parts, () => {
     result = run_command("grid words -j {each(1, 2)}")
-    expect result.exit_code == 0 and result.stdout == printed(1, earliest)
+    expect result.exit_code == 0 and result.stdout == printed(1, is_earliest)
   })
 }
 
@@ -102,7 +103,7 @@ test "a branch whose worker can't be replaced is retried by a healthy one" with 
   ]
 
   with_parts_on(Machine { room: 2, dud: :dies_at_once }, parts, () => {
-    expect run_command("grid words -j 2").stdout == printed(2, earliest)
+    expect run_command("grid words -j 2").stdout == printed(2, is_earliest)
   })
 }
 
@@ -118,7 +119,7 @@ test "the next worker to be free retries a branch, ahead of any later one" with 
 
   with_parts_on(Machine { room: 3, dud: each(Dud.all) }, parts, () => {
     (result, time) = timed_run("-j 3 --retries 1 --timeout 1h")
-    expect result.stdout == printed(3, earliest) and time < 9s
+    expect result.stdout == printed(3, is_earliest) and time < 9s
     expect began(1, 1) < began(2, 1) < began(3, 0)
   })
 }
@@ -130,7 +131,7 @@ test "a worker that has run out of branches stays to retry one" with scenarios {
   ]
 
   with_parts_on(Machine { room: 2, dud: each(Dud.all) }, parts, () => {
-    expect run_command("grid words -j 2 --retries 1").stdout == printed(0, earliest)
+    expect run_command("grid words -j 2 --retries 1").stdout == printed(0, is_earliest)
   })
 }
 
@@ -141,7 +142,7 @@ test "a worker that's lost while it has no branch costs none a retry" with scena
     process = start_command("grid words -j 3 --retries 1")
     wait(1s)
     process_with_pid(Stage.attempts_at(each(1, 2))[0].pid).signal(each(unix.SignalKind.kill, :stop))
-    expect process.wait_for_exit(5s) == 0 and process.stdout() == printed(0, earliest)
+    expect process.wait_for_exit(5s) == 0 and process.stdout() == printed(0, is_earliest)
   })
 }
 
@@ -166,7 +167,7 @@ test "a branch that's waiting for a worker is dropped if a fill beats it" with s
   parts = [Part { ending: :filled, time: 5s }, Part { ending: :filled, mishaps: [:crash] }]
   with_parts_on(Machine { room: 2, dud: each(Dud.all) }, parts, () => {
     (result, time) = timed_run("-j 2")
-    expect result.stdout == printed(0, earliest) and time < 6s
+    expect result.stdout == printed(0, is_earliest) and time < 6s
     expect Stage.attempts_at(1).size == 1
   })
 }
@@ -209,7 +210,7 @@ test "if the workers crowd each other out, one alone does the work" with scenari
     }
 
     expect run_command("grid words -j 2 --retries 0") == CommandResult {
-      stdout: printed(1, earliest),
+      stdout: printed(1, is_earliest),
       stderr: "gridfill: a worker crashed, and there are no retries left\n".repeat(2),
     }
   })
@@ -250,7 +251,7 @@ test "a worker that never reads its job is timed out" with scenarios {
     Exec.register_once("/proc/self/exe", exec.Script { steps: [:sleep(1000h)] })
     (result, time) = timed_run("--timeout 3s")
     expect result.stderr == "gridfill: a worker went silent, retrying in 100ms\n"
-    expect result.stdout == printed(0, earliest) and 3s <= time < 4s
+    expect result.stdout == printed(0, is_earliest) and 3s <= time < 4s
   })
 }
 
@@ -269,7 +270,7 @@ test "a worker that never reads a long job is timed out, though it ignores SIGTE
 
     (result, time) = timed_run("--timeout 3s")
     expect result.stderr == "gridfill: a worker went silent, retrying in 100ms\n"
-    expect result.stdout == printed(0, earliest) and 3s <= time < 4s
+    expect result.stdout == printed(0, is_earliest) and 3s <= time < 4s
   })
 }
 
@@ -278,7 +279,7 @@ test "a worker that takes longer than the timeout to read its job is left to fin
   with_slow_reader(() => {
     write_long_list()
     (result, time) = timed_run("--timeout 1s")
-    expect result == CommandResult { stdout: printed(0, earliest) } and time > 2s
+    expect result == CommandResult { stdout: printed(0, is_earliest) } and time > 2s
   })
 }
 
@@ -303,7 +304,7 @@ test "pausing the command while a worker reads its job isn't silence" with scena
     wait(2s)
     pause(process, 2s)
     expect process.wait_for_exit(1m) == 0
-    expect process.stdout() == printed(0, earliest) and process.stderr() == ""
+    expect process.stdout() == printed(0, is_earliest) and process.stderr() == ""
   })
 }
 
@@ -316,7 +317,7 @@ table PauseLength | time: Duration {
   long            | 35s
 }
 
-fn suffer(process: scenarios.HostProcess, pauses: Pauses) {
+fn pause_repeatedly(process: scenarios.HostProcess, pauses: Pauses) {
   for (running, length) in pauses {
     wait(1ms * Int(running))
     pause(process, length.time)
@@ -328,9 +329,9 @@ test "however the command is paused, a worker that's loading doesn't fail" (paus
   with_slow_reader(() => {
     write_long_list()
     process = start_search("--timeout 1s --retries 0")
-    suffer(process, pauses)
+    pause_repeatedly(process, pauses)
     expect process.wait_for_exit(1m) == 0
-    expect process.stdout() == printed(0, earliest) and process.stderr() == ""
+    expect process.stdout() == printed(0, is_earliest) and process.stderr() == ""
   })
 }
 
@@ -342,7 +343,7 @@ test "whenever the command is paused, no worker that's starting, busy or idle fa
     wait(each(500us * each(0..40), 1s))
     pause(process, each(PauseLength.all).time)
     expect process.wait_for_exit(1m) == 0
-    expect process.stdout() == printed(1, earliest) and process.stderr() == ""
+    expect process.stdout() == printed(1, is_earliest) and process.stderr() == ""
   })
 }
 
@@ -357,8 +358,8 @@ test "however the command is paused, a frozen worker is timed out, and only that
     }
 
     process = start_search("--timeout 1s")
-    suffer(process, pauses)
-    expect process.wait_for_exit(2s) == 0 and process.stdout() == printed(0, earliest)
+    pause_repeatedly(process, pauses)
+    expect process.wait_for_exit(2s) == 0 and process.stdout() == printed(0, is_earliest)
     expect process.stderr().lines().size == 1 and process.stderr().contains("went silent")
   })
 }
@@ -366,7 +367,7 @@ test "however the command is paused, a frozen worker is timed out, and only that
 test "a replacement is timed out as soon as the first worker was" with scenarios {
   with_parts([Part { ending: :filled, mishaps: [:freeze, :freeze] }], () => {
     (result, time) = timed_run("--timeout 3s")
-    expect result.stdout == printed(0, earliest) and 6s <= time < 7s
+    expect result.stdout == printed(0, is_earliest) and 6s <= time < 7s
   })
 }
 
@@ -376,7 +377,7 @@ test "a lone worker's replacement that can't be started counts as a failed attem
     () => {
       (retries, expected) = each(
         (1, printed(1, "Possibly not the earliest fill: 1 earlier branch ran out of retries.")),
-        (2, printed(0, earliest)),
+        (2, printed(0, is_earliest)),
       )
 
       process = start_command("grid words -j 1 --retries {retries}")
@@ -404,7 +405,7 @@ test "a branch whose worker fails is retried, and the answer shows no sign of it
   mishap = each(Mishap.all)
   with_parts([Part { ending: :filled, mishaps: [mishap] }, Part { ending: :filled }], () => {
     expect run_command("grid words -j {each(1, 2)}") == CommandResult {
-      stdout: printed(0, earliest),
+      stdout: printed(0, is_earliest),
       stderr: "gridfill: branch 1: {complaint(mishap)}, retrying in 100ms\n",
     }
   })
@@ -444,7 +445,7 @@ test "a fill cancels the branches after it, and none before it" with scenarios {
 
   with_parts(parts, () => {
     (result, time) = timed_run("-j 4")
-    expect result == CommandResult { stdout: printed(1, earliest) } and time < 10s
+    expect result == CommandResult { stdout: printed(1, is_earliest) } and time < 10s
     expect List.filled_by(
       5,
       branch => Stage.attempts_at(branch).map(attempt => attempt.has_replied),
@@ -456,20 +457,11 @@ test "a branch that's waiting for a retry is cancelled if it's beaten, and only 
     with scenarios {
   unlucky = Part { ending: :no_fill, mishaps: List.filled(4, :crash) }
   with_parts([unlucky, Part { ending: :filled, time: 500ms }, unlucky], () => {
-    expect run_command("grid words -j 3 --retries 4").stdout == printed(1, earliest)
+    expect run_command("grid words -j 3 --retries 4").stdout == printed(1, is_earliest)
     expect Stage.attempts_at(0).size == 5 and Stage.attempts_at(2).size == 3
   })
 }
 
-// The times are few, so that branches often end together, and one is longer than the timeout.
-table Pace | time: Duration {
-  instant  | 0s
-  quick    | 100ms
-  slow     | 1500ms
-}
-
-type Mishaps = List<Mishap> where it.size <= 3
-type Script = List<(Ending, Pace, Mishaps)> where 2 <= it.size <= 7
 type Workers = Int where 1 <= it <= 5
 
 // Works out from SPEC.md which branch wins, and the exit code, if one worker stays healthy.
@@ -488,7 +480,7 @@ fn expected_answer(parts: [Part], retries: Int) -> (Size?, Int) {
 
 test "whatever the workers do, the answer is the model's" (script: Script, workers: Workers)
     with scenarios {
-  parts = script.map(((ending, pace, mishaps)) => Part { ending, time: pace.time, mishaps })
+  parts = parts_of(script)
   with_parts(parts, () => {
     result = run_command("grid words -j {workers} --retries 1 --timeout 1s")
     (winner, exit_code) = expected_answer(parts, 1)
@@ -503,17 +495,17 @@ test "whatever the workers do, the answer is the model's" (script: Script, worke
   })
 }
 
-type Endings = List<(Ending, Pace)> where 2 <= it.size <= 7
 type FewRetries = Int where 0 <= it <= 2
 
 test "however few of the workers the machine can run, the answer is the model's" (
-  endings: Endings,
+  script: Script,
   workers: Workers,
   room: Workers,
   dud: Dud,
   retries: FewRetries,
 ) with scenarios {
-  parts = endings.map(((ending, pace)) => Part { ending, time: pace.time })
+  // Only the machine is at fault here, since a worker that's lost on a branch may be its last.
+  parts = parts_of(script).map(part => Part { ..part, mishaps: [] })
   with_parts_on(Machine { room, dud }, parts, () => {
     result = run_command("grid words -j {workers} --retries {retries} --timeout 1s")
     (winner, exit_code) = expected_answer(parts, retries)
@@ -592,7 +584,7 @@ const found_a_fill = "gridfill: found a fill with lowest score 10\n"
 test "each search of --cleanest has the whole retries" with scenarios {
   marked = "Possibly not the earliest fill: 1 earlier branch ran out of retries."
   (failures, attempts, exit_code, last_lines) = each(
-    (1, 3, 0, [earliest, "No fill is cleaner."]),
+    (1, 3, 0, [is_earliest, "No fill is cleaner."]),
     (3, 4, 3, [marked, "No fill is cleaner."]),
     (4, 4, 3, [marked, "There may be a cleaner fill: 1 branch ran out of retries."]),
   )
@@ -649,7 +641,8 @@ test "--stats leaves out failed attempts, lost branches and those that a fill be
   })
 }
 
-// Works out the line of --stats from the ticket's words, for a budget of 9 and one retry.
+// Works out the line of --stats, for a budget of 9 and one retry. It counts the branches up to the
+// first with a fill, apart from those that run out of retries.
 fn expected_stats(parts: [Part]) -> Text {
   var searched = 0, placed = 0, finished = List<Int>()
   for part in parts {
@@ -664,18 +657,9 @@ fn expected_stats(parts: [Part]) -> Text {
   "Searched {searched} of {parts.size} branches and placed {placed.with_noun("word")}.{longest}"
 }
 
-type FewWords = Int where 0 <= it <= 9
-type CountedScript = List<(Ending, Pace, Mishaps, FewWords)> where 2 <= it.size <= 7
-
-test "whatever the workers do, the stats are the model's" (script: CountedScript, workers: Workers)
+test "whatever the workers do, the stats are the model's" (script: Script, workers: Workers)
     with scenarios {
-  parts = script.map(((ending, pace, mishaps, placed)) => Part {
-    ending,
-    time: pace.time,
-    mishaps,
-    placed,
-  })
-
+  parts = parts_of(script)
   with_parts(parts, () => {
     result = run_command("grid words --stats -j {workers} --budget 9 --retries 1 --timeout 1s")
     expect result.stdout.lines().last() == expected_stats(parts)
