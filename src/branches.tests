@@ -1,5 +1,5 @@
-import ./model
-import ./samples {
+import ./tests/helpers/model
+import ./tests/helpers/samples {
   cornered_puzzle, each_puzzle, long_list_puzzle, puzzle_of, random_puzzle, themed_puzzle,
 }
 

@@ -1,4 +1,4 @@
-import ./samples { puzzle_of }
+import ./tests/helpers/samples { puzzle_of }
 
 // Lists each slot's candidates.
 fn Candidates.shown(self, puzzle: Puzzle, index: WordIndex) -> List<Text> {

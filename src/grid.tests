@@ -1,5 +1,5 @@
 import random
-import ./model
+import ./tests/helpers/model
 
 fn slots_of(text: Str) -> List<Text> {
   parse(text).slots.map(slot => "{slot.name()} {slot.squares}")

@@ -1,8 +1,8 @@
 // These tests run the real main on a simulated machine.
 import server/scenarios { CommandResult, run_command, start_command, write_file }
-import ./model
+import ./tests/helpers/model
 import ./puzzle { Puzzle }
-import ./samples { each_puzzle, random_puzzle, scored_lines }
+import ./tests/helpers/samples { each_puzzle, random_puzzle, scored_lines }
 
 // Runs a test's commands on a machine with the files `grid` and `words`, whose lines are given here
 // with spaces between them.

@@ -5,7 +5,7 @@ import unix
 import server/scenarios {
   CommandResult, process_with_pid, run_command, start_command, wait, write_file,
 }
-import ./actors {
+import ./tests/helpers/actors {
   AttemptLog, Dud, Ending, Machine, Mishap, Mishaps, Pace, Part, Script, Stage, parts_of,
   with_parts, with_parts_on, with_slow_reader,
 }

@@ -1,4 +1,4 @@
-import ./samples { puzzle_of }
+import ./tests/helpers/samples { puzzle_of }
 
 const words = "at an to no ant"
 

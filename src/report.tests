@@ -1,4 +1,4 @@
-import ./samples { inputs_of }
+import ./tests/helpers/samples { inputs_of }
 
 // Takes rows and scored words that are separated by spaces.
 fn conclusion_of(rows: Str, words: Str, take answer: Answer) -> Conclusion {

@@ -1,6 +1,6 @@
 import random
-import ./model
-import ./samples { each_puzzle, long_list_puzzle, puzzle_of, random_puzzle }
+import ./tests/helpers/model
+import ./tests/helpers/samples { each_puzzle, long_list_puzzle, puzzle_of, random_puzzle }
 
 const plenty = 1_000_000
 

@@ -1,4 +1,4 @@
-import ./samples { puzzle_of }
+import ./tests/helpers/samples { puzzle_of }
 
 test "each slot has the words of its length, found by their letters" {
   index = WordIndex.new(puzzle_of("... .##", "at ant an tan four a1"))

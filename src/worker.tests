@@ -1,5 +1,5 @@
 import server/scenarios { CommandResult, run_command, start_command, wait }
-import ./samples { puzzle_of }
+import ./tests/helpers/samples { puzzle_of }
 
 fn with_worker(scene: fn()) {
   scenarios.run(() => {
