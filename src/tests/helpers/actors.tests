@@ -4,10 +4,10 @@ import json
 import tasks
 import unix
 import server/scenarios { write_file }
-import ../../main as command
-import ../../protocol { Assignment }
-import ../../search { Finding, Placed }
-import ../../worker
+import /src/main as command
+import /src/protocol { Assignment }
+import /src/search { Finding, Placed }
+import /src/worker
 
 pub type Ending = filled | no_fill | over_budget
 

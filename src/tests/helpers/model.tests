@@ -1,6 +1,6 @@
 // A slow, plain account of a puzzle's slots and fills. It reads only the squares and the list, and
 // shares no code with the program.
-import ../../puzzle { Puzzle }
+import /src/puzzle { Puzzle }
 
 pub data Entry { name: Text, squares: List<Size> }
 

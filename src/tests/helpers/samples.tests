@@ -1,10 +1,10 @@
 // Puzzles that several modules' tests use.
 import random
-import ../../grid { Grid }
+import /src/grid { Grid }
 import ./model
-import ../../puzzle { Puzzle }
-import ../../scores { Inputs }
-import ../../word_list { ScoredWord, Scoring }
+import /src/puzzle { Puzzle }
+import /src/scores { Inputs }
+import /src/word_list { ScoredWord, Scoring }
 
 // Takes rows and words that are separated by spaces.
 pub fn puzzle_of(rows: Str, words: Str, allows_repeats: Bool = false) -> Puzzle {
