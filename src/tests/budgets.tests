@@ -1,8 +1,12 @@
 // A branch that runs out of budget puts the answer in doubt.
 import server/scenarios { CommandResult, run_command }
+import ./helpers/actors { AttemptLog, Part, Stage, with_parts }
 import ./helpers/outputs { fill_text }
 import ./helpers/samples { random_puzzle }
 import ./helpers/scenes { Few, with_files, with_puzzle }
+import ./helpers/scripted { printed }
+
+with Stage = AttemptLog.new()
 
 test "running out of budget isn't mistaken for having no fill" with scenarios {
   with_files(".. ..", "at an to no", () => {
@@ -44,5 +48,16 @@ test "any number of workers print the same on a tight budget" (seed: u32, wanted
     tight = "{command} --branches {wanted} --budget {budget}"
     alone = run_command("{tight} -j 1")
     for workers in [2, 4, 9] { expect run_command("{tight} -j {workers}") == alone }
+  })
+}
+
+test "a fill is marked for an earlier branch that's over budget, and not for a later one"
+    with scenarios {
+  over_budget = Part { ending: :over_budget }
+  with_parts([over_budget, Part { ending: :filled, time: 2s }, over_budget], () => {
+    expect run_command("grid words -j {each(1, 3)}") == CommandResult {
+      exit_code: 3,
+      stdout: printed(1, "Possibly not the earliest fill: 1 earlier branch ran out of budget."),
+    }
   })
 }

@@ -1,10 +1,15 @@
 // --cleanest raises the floor until a search finds no fill.
-import server/scenarios { CommandResult, run_command }
+import unix
+import server/scenarios { CommandResult, run_command, start_command, wait, write_file }
 import /src/puzzle { Puzzle }
+import ./helpers/actors { AttemptLog, Dud, Machine, Mishap, Part, Stage, with_parts, with_parts_on }
 import ./helpers/model
 import ./helpers/outputs { fill_text, is_cleanest, is_earliest, longest_placed, no_fill, progress }
 import ./helpers/samples { each_puzzle, random_puzzle, scored_lines }
 import ./helpers/scenes { Few, run_by_hand, with_files, with_puzzle, write_scored }
+import ./helpers/scripted { is_being_searched }
+
+with Stage = AttemptLog.new()
 
 const may_be_cleaner = "There may be a cleaner fill"
 
@@ -34,6 +39,11 @@ fn cleanest_by_hand(
 
   CommandResult { ..best, stdout: best.stdout + last_line, stderr: progress(floors) }
 }
+
+// With these scores, --cleanest first has two branches, and then only branch 0.
+fn write_two_scored_words() { write_file("words", "00;50\n01;10") }
+
+const found_a_fill = "gridfill: found a fill with lowest score 10\n"
 
 test "--cleanest raises the floor until there's no fill" with scenarios {
   words = "ah;20 am;1000 ha;1000 ma;1000 is;35 in;90 so;51 no;90 at;50 as;50 to;50"
@@ -157,4 +167,48 @@ test "in many of the random puzzles, the cleanest fill isn't the earliest" {
   })
 
   expect differing >= 20
+}
+
+test "each search of --cleanest has the whole retries" with scenarios {
+  marked = "Possibly not the earliest fill: 1 earlier branch ran out of retries."
+  (failures, attempts, exit_code, last_lines) = each(
+    (1, 3, 0, [is_earliest, "No fill is cleaner."]),
+    (3, 4, 3, [marked, "No fill is cleaner."]),
+    (4, 4, 3, [marked, "There may be a cleaner fill: 1 branch ran out of retries."]),
+  )
+
+  mishaps = List.filled(failures, each(Mishap.crash, :freeze))
+  with_parts([Part { ending: :no_fill, mishaps }, Part { ending: :filled }], () => {
+    write_two_scored_words()
+    result = run_command("grid words --cleanest --retries 1 -j {each(1, 3)}")
+    expect result.exit_code == exit_code and result.stdout.lines()[2] == "1-Across 01 10"
+    expect result.stdout.lines().last_items(2) == last_lines
+    expect Stage.attempts_at(0).size == attempts
+    expect not is_being_searched(0) and not is_being_searched(1)
+  })
+}
+
+test "an interrupt in a later search of --cleanest prints no fill" with scenarios {
+  with_parts([Part { ending: :no_fill, time: 5s }, Part { ending: :filled }], () => {
+    write_two_scored_words()
+    signal = each(unix.SignalKind.int, :term, :hup)
+    process = start_command("grid words --cleanest -j 2 {each("", "--stats")}")
+    wait(7s)
+    expect process.stderr() == found_a_fill and is_being_searched(0) and not is_being_searched(1)
+    process.signal(signal)
+    expect process.wait_for_exit(500ms) == Int(signal.exit_code())
+    expect process.stdout() == "" and process.stderr() == found_a_fill + "gridfill: interrupted\n"
+    expect not is_being_searched(0)
+  })
+}
+
+test "a later search of --cleanest that's left with no worker prints no fill" with scenarios {
+  parts = [Part { ending: :no_fill }, Part { ending: :filled }]
+  with_parts_on(Machine { room: 1, dud: each(Dud.all) }, parts, () => {
+    write_two_scored_words()
+    result = run_command("grid words --cleanest -j 1 {each("", "--stats")}")
+    expect result.exit_code == 5 and result.stdout == ""
+    expect result.stderr.starts_with(found_a_fill)
+    expect result.stderr.ends_with("gridfill: there's no worker to search with\n")
+  })
 }

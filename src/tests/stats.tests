@@ -1,10 +1,14 @@
 // --stats adds a line on how much searching the answer took.
 import server/scenarios { CommandResult, run_command, write_file }
+import ./helpers/actors { AttemptLog, Ending, Part, Script, Stage, parts_of, with_parts }
 import ./helpers/outputs {
   fill_text, is_cleanest, is_earliest, longest_placed, no_fill, progress, refusal,
 }
 import ./helpers/samples { each_puzzle, scored_lines }
 import ./helpers/scenes { Few, with_files, with_puzzle, write_scored }
+import ./helpers/scripted { Workers }
+
+with Stage = AttemptLog.new()
 
 // Runs a test's commands on a random puzzle with a scored list. `scene` gets the command line.
 fn with_any_score_option(seed: u32, wanted: Few, scene: fn(Str)) {
@@ -13,6 +17,22 @@ fn with_any_score_option(seed: u32, wanted: Few, scene: fn(Str)) {
     write_scored(scored_lines(puzzle, seed))
     scene("{command} --branches {wanted} {each("", "--by-score --min-score 2", "--cleanest")}")
   })
+}
+
+// Works out the line of --stats, for a budget of 9 and one retry. It counts the branches up to the
+// first with a fill, apart from those that run out of retries.
+fn expected_stats(parts: [Part]) -> Text {
+  var searched = 0, placed = 0, finished = List<Int>()
+  for part in parts {
+    if part.mishaps.size > 1 { continue }
+    searched += 1
+    placed += if part.ending is :over_budget { 9 } else { part.placed }
+    if part.ending is not :over_budget { finished.push(part.placed) }
+    if part.ending is :filled { break }
+  }
+
+  longest = finished.max().map(most => " The longest finished branch placed {most}.") else ""
+  "Searched {searched} of {parts.size} branches and placed {placed.with_noun("word")}.{longest}"
 }
 
 test "--stats ends the answer with how much searching it took" with scenarios {
@@ -141,5 +161,30 @@ test "a budget of the longest finished branch gives the same fill and verdict" (
     longest = (number else "0").trim_suffix(".\n").replace(",", "").to_int() else panic("{line}")
     expect run_command("{command} --budget {max(longest, 1)} -j 1")
       == CommandResult { ..first, stdout: answer }
+  })
+}
+
+test "--stats leaves out failed attempts, lost branches and those that a fill beats"
+    with scenarios {
+  parts = [
+    Part { ending: :no_fill, placed: 20, mishaps: [:crash] },
+    Part { ending: :no_fill, placed: 300, mishaps: [:crash, :freeze] },
+    Part { ending: :over_budget },
+    Part { ending: :filled, placed: 1, time: 5s },
+    Part { ending: each(Ending.all), placed: 4000 },
+  ]
+
+  with_parts(parts, () => {
+    expect run_command("grid words --stats --retries 1 -j {each(1, 5)}").stdout.lines().last()
+      == "Searched 3 of 5 branches and placed 100,021 words. The longest finished branch placed 20."
+  })
+}
+
+test "whatever the workers do, the stats are the model's" (script: Script, workers: Workers)
+    with scenarios {
+  parts = parts_of(script)
+  with_parts(parts, () => {
+    result = run_command("grid words --stats -j {workers} --budget 9 --retries 1 --timeout 1s")
+    expect result.stdout.lines().last() == expected_stats(parts)
   })
 }
