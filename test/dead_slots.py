@@ -1,27 +1,16 @@
 #!/usr/bin/env python3
-"""Checks that the built program, $PROGRAM, is quick to tell whether a large puzzle has a dead slot."""
+"""Checks that the built program is quick to tell whether a large puzzle has a dead slot."""
 import itertools
-import os
-import random
-import string
-import subprocess
 
-rng = random.Random(1)
+from helpers import SUNDAY, columns_of, random_word, run
+
 NO_FILL = "There is no fill.\nSearched 0 of 0 branches and placed 0 words.\n"
 
 
-def random_words(count, length):
-    return ["".join(rng.choices(string.ascii_uppercase, k=length)) for _ in range(count)]
-
-
-def run(grid, words):
-    for name, lines in [("grid", grid), ("words", words)]:
-        with open(name, "w") as file:
-            file.write("\n".join(lines) + "\n")
-
+def quick_answer(grid, words):
     # Each run takes under a second, and minutes if the slots' words are tried in a poor order.
-    command = [os.environ["PROGRAM"], "grid", "words", "--stats", "-j", "2"]
-    return subprocess.run(command, capture_output=True, text=True, timeout=20).stdout
+    _, out, _ = run(grid, words, "--stats", timeout=20)
+    return out
 
 
 def with_dead_corner(grid):
@@ -31,20 +20,19 @@ def with_dead_corner(grid):
 
 square = ["." * 5] * 5
 every_word = ["".join(letters) for letters in itertools.product("ABCDEFG", repeat=5)]
-assert run(with_dead_corner(square), every_word + ["1A", "1B"]) == NO_FILL
+assert quick_answer(with_dead_corner(square), every_word + ["1A", "1B"]) == NO_FILL
 
-sunday = ["".join("#" if (x + 2 * y) % 7 == 3 else "." for x in range(21)) for y in range(21)]
-million = [word for length in range(2, 22) for word in random_words(50_000, length)]
-assert run(with_dead_corner(sunday), million + ["1A", "1B"]) == NO_FILL
+million = [random_word(length) for length in range(2, 22) for _ in range(50_000)]
+assert quick_answer(with_dead_corner(SUNDAY), million + ["1A", "1B"]) == NO_FILL
 
 # With so few words to go down, nearly all the words fail in each row of this stack.
 stack = ["." * 15] * 3
-rows = random_words(3, 15)
-columns = ["".join(column) for column in zip(*rows)]
-noise = random_words(300, 3) + random_words(300_000, 15)
+rows = [random_word(15) for _ in range(3)]
+columns = columns_of(rows)
+noise = [random_word(3) for _ in range(300)] + [random_word(15) for _ in range(300_000)]
 
 # That doesn't hold up finding a dead slot below it.
-assert run(with_dead_corner(stack), noise + rows + columns + ["1A", "1B"]) == NO_FILL
+assert quick_answer(with_dead_corner(stack), noise + rows + columns + ["1A", "1B"]) == NO_FILL
 
 # Nor does it slow down a search whose first word leads straight to a fill.
-assert run(stack, rows[:1] + noise + rows[1:] + columns).split()[:3] == rows
+assert quick_answer(stack, rows[:1] + noise + rows[1:] + columns).split()[:3] == rows

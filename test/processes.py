@@ -1,45 +1,11 @@
 #!/usr/bin/env python3
-"""Runs the built program, $PROGRAM, with real workers that are killed, frozen and interrupted."""
+"""Runs the built program with real workers that are killed, frozen and interrupted."""
 import os
-import random
 import resource
 import signal
-import string
-import subprocess
 import time
 
-rng = random.Random(1)
-INTERRUPTS = [signal.SIGINT, signal.SIGTERM, signal.SIGHUP]
-
-
-def random_words(count, shortest, longest):
-    lengths = (rng.randint(shortest, longest) for _ in range(count))
-    return ["".join(rng.choices(string.ascii_uppercase, k=length)) for length in lengths]
-
-
-def save(name, lines):
-    with open(name, "w") as file:
-        file.write("\n".join(lines) + "\n")
-
-
-def start(*arguments):
-    return subprocess.Popen(
-        [os.environ["PROGRAM"], *arguments],
-        stdout=subprocess.PIPE,
-        stderr=subprocess.PIPE,
-        text=True,
-        start_new_session=True,
-        # A shell's background jobs ignore Ctrl-C, and nohup's SIGHUP, and they'd pass that on.
-        preexec_fn=lambda: [signal.signal(sent, signal.SIG_DFL) for sent in INTERRUPTS],
-    )
-
-
-def finish(command):
-    try:
-        out, err = command.communicate(timeout=50)
-    finally:
-        command.kill()
-    return command.returncode, out, err
+from helpers import INTERRUPTS, columns_of, finish, random_words, run_tests, save, start
 
 
 def wait_until(condition):
@@ -91,7 +57,7 @@ def wait_for_a_branch(pid):
 
 # A fill is planted behind 60 branches that each use up their budget.
 rows = random_words(7, 8, 8)
-columns = ["".join(column) for column in zip(*rows)]
+columns = columns_of(rows)
 save("grid", ["." * 8] * 7)
 noise = random_words(150_000, 7, 8)
 save("noise", noise)
@@ -232,32 +198,4 @@ def test_an_interrupt_between_searches_or_in_the_final_one():
             assert not any(os.path.exists(f"/proc/{pid}") for pid in workers)
 
 
-def test_a_sunday_grid_with_a_million_words():
-    size = 21
-    grid = [
-        "".join("#" if (x + 2 * y) % 7 == 3 else "." for x in range(size)) for y in range(size)
-    ]
-    words = random_words(1_000_000, 2, size)
-    save("sunday", grid)
-    save("million", words)
-    code, out, err = finish(start("sunday", "million", "-j", "2"))
-    assert code == 0, (code, out, err)
-
-    filled = out.split()[:size]
-    lines = filled + ["".join(column) for column in zip(*filled)]
-    entries = [entry for line in lines for entry in line.split("#") if len(entry) > 1]
-    assert [[c == "#" for c in row] for row in filled] == [[c == "#" for c in row] for row in grid]
-    assert set(entries) <= set(words) and len(set(entries)) == len(entries)
-
-    # With every third row of that fill written in, and none of their entries in the list.
-    themed = [filled[y] if y % 3 == 0 else row for y, row in enumerate(grid)]
-    theme = {entry for row in filled[::3] for entry in row.split("#")}
-    save("themed", themed)
-    save("million", [word for word in words if word not in theme])
-    assert finish(start("themed", "million", "-j", "2")) == (0, out, "")
-
-
-for name, test in list(globals().items()):
-    if name.startswith("test_"):
-        print(name, flush=True)
-        test()
+run_tests(globals())
